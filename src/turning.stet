@@ -1,5 +1,6 @@
 // Reduces a record to its peaks and valleys.
-import ./record { Sample, Strain, Time }
+import ./clock { Time }
+import ./record { Sample, Strain }
 
 // A peak, a valley or an end of the record. If the strain rested there, `left` is after `reached`.
 pub data Point { strain: Strain, reached: Time, left: Time }

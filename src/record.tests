@@ -1,0 +1,32 @@
+fn refusal(rows: Str) -> Text {
+  _ = parse("time,microstrain\n{rows}") catch e { return "{e.line else 0}: {e.message}" }
+  "accepted"
+}
+
+test "columns are found by name, however they're typed" {
+  record = parse("\u{feff}Gauge, Microstrain ,TIME\r\nA, -1.25,0\r\n\r\nA,3e2 , 0.5\r\n")
+  expect record.clock == :seconds
+  expect record.samples
+    == [Sample { time: 0, strain: -1_250_000 }, Sample { time: 500_000, strain: 300_000_000 }]
+}
+
+test "a dropout or a logger's overload code is refused" {
+  cell = each("", "NaN", "inf", "9.9e37", "1000000.1", "12 ue")
+  expect refusal("0,1\n1,{cell}\n")
+    == "3: expected microstrain from -1000000 to 1000000, but found '{cell}'"
+}
+
+test "time has to move forward, on one clock" {
+  expect refusal("0,1\n{each(0, -1)},2\n") == "3: the time isn't later than the one before it"
+  expect refusal("noon,1\n")
+    == "2: expected seconds, or a time like 2027-01-08T06:00:00, but found 'noon'"
+  expect refusal("2027-01-08T06:00:00,1\n5,2\n")
+    == "3: expected a timestamp with no zone, as the strain record begins with, but found '5'"
+}
+
+test "a file of the wrong shape is refused" {
+  expect refusal(each("", "0,1\n")) == "0: a strain record needs at least two samples"
+  expect refusal("0,1\n1,2,5\n").starts_with("3: ")
+  expect parse(each("", "time,strain\n0,1\n1,2\n")) fails Invalid { line: none, .. }
+  expect parse("time,Time,microstrain\n0,0,1\n1,1,2\n") fails Invalid { line: none, .. }
+}
