@@ -7,6 +7,8 @@ pub table Kind | halves: Int {
   full         | 2
 }
 
+pub fn Kind.cycles(self) -> F64 { F64(@halves) / 2.0 }
+
 // `from` and `to` are positions in the list of turning points.
 pub data Cycle { from: Size, to: Size, kind: Kind }
 

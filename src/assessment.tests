@@ -1,0 +1,58 @@
+import ./fixtures { assess_plain, assess_with, cubic_method, is_close }
+
+type Small = Int where -9 <= it <= 9
+
+fn Assessment.outline(self) -> List<Text> {
+  @cycles.map(cycle => {
+    names = cycle.maneuvers.map(maneuver => @timeline.names[maneuver]).join("+")
+    "{cycle.kind} {cycle.from} to {cycle.to} {names}"
+  })
+}
+
+test "Miner's rule adds up the cycles, and a half cycle counts half" {
+  assessed = assess_plain([0, 150, 50, 200])
+  expect assessed.cycles.map(cycle => (cycle.range, cycle.mean)) == [(200.0, 100.0), (100.0, 100.0)]
+  expect is_close(assessed.damage, 0.5 * 8e-6 + 1e-6)
+}
+
+test "the modulus turns strain into stress" {
+  expect assess_with(Method { ..cubic_method(), modulus: 200.0 }, [-500, 1000]).outline()
+    == ["half -100 to 200 (not logged)"]
+}
+
+test "a cycle spans the maneuvers between its turning points" {
+  expect assess_plain([0, 50, 20, 60, 90], "0,2,Start\n2,3,Load\n3,4,Run\n").outline()
+    == ["half 0 to 90 Start+Load+Run", "full 50 to 20 Start"]
+}
+
+test "resting at a turning point doesn't share the blame" {
+  expect assess_plain([0, 0, 80, 80], "0,1,Idle\n1,2,Start\n2,3,Run\n").outline()
+    == ["half 0 to 80 Start"]
+}
+
+test "Goodman's rule makes tension worse, and gives compression no credit" {
+  method = Method { ..cubic_method(), ultimate: 400.0 }
+  expect is_close(assess_with(method, [150, 250]).damage, 0.5 * 8e-6)
+  expect is_close(assess_with(method, [-150, -250]).damage, 0.5 * 1e-6)
+  expect assess_with(method, [350, 450]) fails Unassessable.mean_reaches_ultimate(0)
+}
+
+test "damage that's too large for a number is refused" {
+  steep = curve.parse("range_mpa,cycles\n1,1e300\n2,1\n")
+  expect assess_with(Method { curve: steep, modulus: 1000.0 }, [
+    0, 1000,
+  ]) fails Unassessable.damage_overflows
+}
+
+test "the gate drops only the smaller full cycles, and their points" (
+  rest: List<Small>,
+  gate: Small,
+) {
+  stresses = [0, 1] + rest.map(stress => Int(stress))
+  whole = assess_plain(stresses)
+  gated = assess_with(Method { ..cubic_method(), gate: F64(gate) }, stresses)
+  expect gated.cycles
+    == whole.cycles.filter(cycle => cycle.kind == :half or cycle.range >= F64(gate))
+  expect gated.retained_points == gated.cycles.sum(cycle => cycle.kind.halves) + 1
+  expect gated.retained_points + gated.gated_points == whole.retained_points
+}

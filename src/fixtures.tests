@@ -1,0 +1,31 @@
+// Small assessments, for the tests of several modules.
+import ./assessment { Assessment, Method }
+import ./curve
+import ./record
+import ./timeline
+
+// A range of S MPa uses S^3 / 1e12 of the life.
+pub const cubic_curve = "range_mpa,cycles\n10,1e9\n1000,1e3\n"
+
+// With this modulus, a microstrain is 1 MPa.
+pub fn cubic_method() -> Method { Method { curve: curve.parse(cubic_curve), modulus: 1000.0 } }
+
+// A record with one sample a second.
+pub fn record_text(microstrains: [Int]) -> Text {
+  var text = "time,microstrain\n"
+  for second, microstrain in microstrains { text.add("{second},{microstrain}\n") }
+  text
+}
+
+pub fn assess_with(method: Method, stresses: [Int], log_rows: Str = "") -> Assessment {
+  strains = record.parse(record_text(stresses))
+  log = timeline.parse("start,end,maneuver\n{log_rows}", :seconds, strains.start(), strains.end())
+  assessment.assess(strains, log, method)
+}
+
+pub fn assess_plain(stresses: [Int], log_rows: Str = "") -> Assessment {
+  assess_with(cubic_method(), stresses, log_rows)
+}
+
+// Equal but for rounding.
+pub fn is_close(a: F64, b: F64) -> Bool { (a - b).abs() <= 1e-12 * b.abs() }
