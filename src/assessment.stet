@@ -18,6 +18,7 @@ pub data Cycle {
   to: F64,
   range: F64,
   mean: F64,
+  equivalent_range: F64,  // what's looked up on the fatigue curve
   damage: F64,
   maneuvers: List<Maneuver>,
 }
@@ -48,7 +49,7 @@ pub fn assess(take record: Record, take timeline: Timeline, take method: Method)
     }
 
     mean = method.stress(first.strain + second.strain) / 2.0
-    equivalent =
+    equivalent_range =
       method.equivalent_range(range, mean) else fail Unassessable.mean_reaches_ultimate(first.left)
     cycles.push(Cycle {
       kind: counted.kind,
@@ -58,7 +59,8 @@ pub fn assess(take record: Record, take timeline: Timeline, take method: Method)
       to: method.stress(second.strain),
       range,
       mean,
-      damage: method.curve.damage(equivalent) * counted.kind.cycles(),
+      equivalent_range,
+      damage: method.curve.damage(equivalent_range) * counted.kind.cycles(),
       maneuvers: timeline.maneuvers_between(first.left, second.reached),
     })
   }
@@ -78,7 +80,7 @@ pub fn Method.stress(self, strain: Int) -> F64 {
 
 // The range about a mean of zero that does the same damage, by Goodman's rule. Compression earns no
 // credit. It's none if the mean alone would break the part.
-pub fn Method.equivalent_range(self, range: F64, mean: F64) -> F64? {
+fn Method.equivalent_range(self, range: F64, mean: F64) -> F64? {
   ultimate = @ultimate else return range
   if mean >= ultimate { none } else { range / (1.0 - max(mean, 0.0) / ultimate) }
 }

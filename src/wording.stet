@@ -1,0 +1,100 @@
+// The numbers and sentences that the chart and the summary both show.
+import ./assessment { Assessment }
+import ./clock
+import ./timeline { Maneuver, Timeline }
+
+// Three significant digits, with an exponent only if the number would otherwise be long.
+pub fn rounded(number: F64) -> Text {
+  if number == 0.0 { return "0" }
+  if number < 0.0 { return "-{rounded(-number)}" }
+
+  (digits, scale) = number.decimal_digits() else return "{number}"
+  excess = max("{digits}".size - 3, 0)
+  kept = digits.mul_div(1, 10.pow(excess), :half_up) else panic("dividing makes it smaller")
+  exponent = scale + excess + "{kept}".size - 1
+  if exponent < -5 or exponent > 8 {
+    return "{F64.from_decimal(kept, 1 - "{kept}".size)}e{exponent}"
+  }
+
+  F64.from_decimal(kept, scale + excess).without_exponent().with_commas()
+}
+
+// A part of a whole, which never reads as nothing or as everything unless it is.
+pub fn share(part: F64, whole: F64) -> Text {
+  if part == 0.0 { return "0%" }
+
+  percent = part / whole * 100.0
+  if percent < 0.1 { return "<0.1%" }
+  if 99.9 < percent < 100.0 - 1e-9 { return ">99.9%" }
+  "{percent.to_fixed(1)}%"
+}
+
+pub fn cycle_count(cycles: F64) -> Text { cycles.without_exponent().with_commas() }
+
+pub fn duration(microseconds: Int) -> Text {
+  seconds = F64(microseconds) / F64(clock.second)
+  if seconds < 120.0 { return "{rounded(seconds)} s" }
+  if seconds < 7200.0 { "{rounded(seconds / 60.0)} min" } else { "{rounded(seconds / 3600.0)} h" }
+}
+
+// Who a cycle is charged to.
+pub fn owner(log: Timeline, maneuvers: [Maneuver]) -> Text {
+  names = maneuvers.map(maneuver => log.names[maneuver]).join(" + ")
+  if maneuvers.size > 1 { "Shared: {names}" } else { names }
+}
+
+pub fn life_used(assessed: Assessment) -> Text {
+  length = duration(assessed.record.end() - assessed.record.start())
+  if assessed.damage == 0.0 {
+    return "This record of {length} uses none of the fatigue life."
+  }
+
+  used = "This record of {length} uses {rounded(assessed.damage * 100.0)}% of the fatigue life"
+  if assessed.damage >= 1.0 { return "{used}." }
+  "{used}, which would last {rounded(1.0 / assessed.damage)} such records."
+}
+
+pub fn counts(assessed: Assessment) -> Text {
+  full = assessed.cycles.count(cycle => cycle.kind == :full)
+  samples = noun(assessed.record.samples.size, "sample")
+  points = noun(assessed.retained_points, "turning point")
+  cycles = "{noun(full, "full cycle")} and {noun(assessed.cycles.size - full, "half cycle")}"
+  counted = "{samples} give {points}, in {cycles}."
+  if assessed.method.gate == 0.0 { return counted }
+
+  "{counted} The {assessed.method.gate} MPa gate dropped {noun(assessed.gated_points, "other point")}."
+}
+
+fn noun(count: Int, singular: Str) -> Text {
+  "{count.with_commas()} {singular}{if count == 1 { "" } else { "s" }}"
+}
+
+pub fn assumptions(assessed: Assessment) -> Text {
+  correction = match assessed.method.ultimate {
+    some(ultimate) => "Goodman's correction for an ultimate strength of {ultimate} MPa"
+    none => "no correction for mean stress"
+  }
+
+  "Miner's rule, with a modulus of {assessed.method.modulus} GPa and {correction}."
+}
+
+// What a reader should know before trusting the result.
+pub fn warnings(assessed: Assessment) -> List<Text> {
+  var found = List<Text>()
+  unlogged_time = assessed.timeline.runs
+    .filter(run => assessed.timeline.names[run.maneuver] == timeline.unlogged)
+    .sum(run => run.end - run.start)
+  if unlogged_time > 0 {
+    found.push("The log doesn't cover {duration(unlogged_time)} of the record.")
+  }
+
+  highest = assessed.method.curve.highest_range()
+  beyond = assessed.cycles.count(cycle => cycle.equivalent_range > highest)
+  if beyond > 0 {
+    found.push(
+      "The fatigue curve ends at {highest} MPa, and was extended for {noun(beyond, "larger cycle")}."
+    )
+  }
+
+  found
+}

@@ -1,0 +1,26 @@
+import ./fixtures { assess_plain }
+
+test "numbers have three significant digits" {
+  numbers = [0.0, 1.0, -12.345, 999.6, 123456.0, 0.00012345, 1.2345e-7, 9.999e-7, 2.5e12]
+  expect numbers.map(number => rounded(number)).join(" ")
+    == "0 1 -12.3 1,000 123,000 0.000123 1.23e-7 1e-6 2.5e12"
+}
+
+test "a share isn't rounded to nothing or to everything" {
+  expect [0.0, 1e-9, 0.5, 0.99999, 1.0].map(part => share(part, 1.0)).join(" ")
+    == "0% <0.1% 50.0% >99.9% 100.0%"
+  expect share(0.0, 0.0) == "0%"
+}
+
+test "a record may use none of the life, or more than all of it" {
+  expect life_used(assess_plain([5, 5])) == "This record of 1 s uses none of the fatigue life."
+  expect life_used(assess_plain([0, 20000])) == "This record of 1 s uses 400% of the fatigue life."
+}
+
+test "gaps in the log and cycles beyond the curve get a warning" {
+  expect warnings(assess_plain([0, 1000, 0], "0,2,Run\n")).is_empty()
+  expect warnings(assess_plain([0, 1001, 1000], "0,0.5,Run\n")) == [
+    "The log doesn't cover 1.5 s of the record.",
+    "The fatigue curve ends at 1000 MPa, and was extended for 1 larger cycle.",
+  ]
+}
