@@ -1,6 +1,7 @@
 #!/bin/sh
 # Tests the output and exit codes of the built program, $PROGRAM. It runs in an empty folder.
-set -eu
+set -e
+set -u
 
 # Runs a command, saves what it prints in the files out and err, and checks its exit code.
 expect_exit() {
@@ -18,11 +19,11 @@ expect_text() {
   grep -qF -- "$2" "$1" || { echo "expected '$2' in $1, but got: $(cat "$1")"; exit 1; }
 }
 
-printf 'time,microstrain\n0,0\n1,750\n2,250\n3,1000\n' > strain.csv
-printf 'start,end,maneuver\n0,2,Start\n2,3,Run\n' > log.csv
-printf 'range_mpa,cycles\n10,1e9\n1000,1e3\n' > curve.csv
+examples=$(dirname "$0")/../examples
+cp "$examples/log.csv" "$examples/curve.csv" .
+awk -f "$examples/strain.awk" log.csv > strain.csv
 expect_exit 0 "$PROGRAM" strain.csv log.csv curve.csv -o result
-expect_text result 'Shared: Start + Run'
+expect_text result 'uses 0.003% of the fatigue life'
 
 expect_exit 2 "$PROGRAM" strain.csv log.csv missing
 expect_text err 'no such file or folder'
