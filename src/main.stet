@@ -7,12 +7,14 @@ import io
 import system
 import ./assessment { Assessment, Method }
 import ./curve
+import ./listing
 import ./record
 import ./sheet
 import ./summary
 import ./timeline
 import ./wording
 
+type Format = summary | cycles
 type Positive = F64 where it.is_finite() and it > 0.0, "has to be a number above 0"
 type Gate = F64 where it.is_finite() and it >= 0.0, "has to be a number, and can't be negative"
 
@@ -22,6 +24,7 @@ data Options {
   log: cli.File,              // CSV with the columns start, end and maneuver
   curve: cli.File,            // CSV with the columns range_mpa and cycles
   out: cli.File?,             // save to this file instead of printing
+  format: Format = :summary,  // what to make
   modulus: Positive = 200.0,  // Young's modulus
   ultimate: Positive?,        // ultimate strength, to correct for mean stress by Goodman's rule
   gate: Gate = 0.0,           // drop full cycles with a smaller range, as noise
@@ -32,6 +35,7 @@ Options is cli.Cli {
   log as "LOG",
   curve as "CURVE",
   out as "-o --out",
+  format as "-f --format",
   modulus as "--modulus GPA",
   ultimate as "--ultimate MPA",
   gate as "--gate MPA"
@@ -91,8 +95,10 @@ fn run(options: Options) {
   assessed = assess_inputs(options)
   for warning in wording.warnings(assessed) { io.print_error("rainflow: warning: {warning}") }
 
-  output = summary.text(assessed)
-  io.save_or_print(options.out?.path(), add => add(output)) catch e {
+  io.save_or_print(options.out?.path(), add => match options.format {
+    :summary => add(summary.text(assessed))
+    :cycles => listing.write(assessed, add)
+  }) catch e {
     fail Failure { exit_code: 3, message: "can't write the output: {e.unquoted()}" }
   }
 }

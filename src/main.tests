@@ -32,6 +32,18 @@ test "each option reaches the result" with scenarios {
   })
 }
 
+test "samples along a steady rise change nothing in the list of cycles" with scenarios {
+  with_inputs(() => {
+    plain = run_command("strain log curve -f cycles")
+    expect plain.stdout.lines().size == 3
+    write_file(
+      "strain",
+      strain_file.replace("1,750\n", "0.2,10\n0.4,10\n0.9,749\n1,750\n1.5,300\n"),
+    )
+    expect run_command("strain log curve -f cycles") == plain
+  })
+}
+
 test "a warning goes to standard error" with scenarios {
   with_inputs(() => {
     write_file("log", "start,end,maneuver\n0,2,Start\n")

@@ -1,0 +1,34 @@
+// Every cycle as a row of CSV, for checking the count or taking it further.
+import csv
+import ./assessment { Assessment }
+
+// A long record has millions of cycles, so the rows are passed to `add` one at a time.
+pub fn write<E>(assessed: Assessment, add: fn([u8]) fails E) fails E {
+  clock = assessed.record.clock
+  var writer = csv.Writer.for_people(',', line_ending: :lf)
+  writer.write_row([
+    "start", "end", "count", "from_mpa", "to_mpa", "range_mpa", "mean_mpa", "damage", "shared",
+    "maneuvers",
+  ])
+  add(writer.take_text())
+
+  for cycle in assessed.cycles {
+    for at in [cycle.start, cycle.end] { writer.write_cell(clock.format(at)) }
+    for number in [
+      cycle.kind.cycles(),
+      cycle.from,
+      cycle.to,
+      cycle.range,
+      cycle.mean,
+      cycle.damage,
+    ] {
+      writer.write_cell("{number}")
+    }
+
+    writer.write_cell(if cycle.maneuvers.size > 1 { "yes" } else { "no" })
+    writer.write_cell(
+      cycle.maneuvers.map(maneuver => assessed.timeline.names[maneuver]).join(" + ")
+    )
+    add(writer.take_text())
+  }
+}

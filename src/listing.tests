@@ -1,0 +1,23 @@
+import ./fixtures { assess_plain, is_close }
+
+fn rows_of(assessed: Assessment) -> List<List<Text>> {
+  var written = List<u8>()
+  write(assessed, piece => written.extend(piece))
+  csv.rows(written.utf8() else panic("CSV is text"), ',')
+}
+
+test "each cycle has a row, in order of its start" {
+  var rows = rows_of(assess_plain([-100, 50, -50, 100], "0,2,\"Start, cold\"\n2,3,Run\n"))
+  expect is_close(rows[1][7].to_float() else 0.0, 4e-6)
+  expect is_close(rows[2][7].to_float() else 0.0, 1e-6)
+  for edit row in rows { _ = row.remove(7) }
+  expect rows.map(row => row.join("|")) == [
+    "start|end|count|from_mpa|to_mpa|range_mpa|mean_mpa|shared|maneuvers",
+    "0|3|0.5|-100|100|200|0|yes|Start, cold + Run",
+    "1|2|1|50|-50|100|0|no|Start, cold",
+  ]
+}
+
+test "a spreadsheet won't run a maneuver's name" {
+  expect rows_of(assess_plain([0, 1], "0,1,=1+1\n"))[1][9] == "'=1+1"
+}
