@@ -6,6 +6,7 @@ import cli
 import io
 import system
 import ./assessment { Assessment, Method }
+import ./chart
 import ./curve
 import ./listing
 import ./record
@@ -14,20 +15,23 @@ import ./summary
 import ./timeline
 import ./wording
 
-type Format = summary | cycles
+type Format = chart | summary | cycles
 type Positive = F64 where it.is_finite() and it > 0.0, "has to be a number above 0"
+
+// No material is outside this range, and a modulus that's given in MPa by mistake is.
+type Modulus = F64 where 0.001 <= it <= 2000.0, "has to be from 0.001 to 2000 GPa"
 type Gate = F64 where it.is_finite() and it >= 0.0, "has to be a number, and can't be negative"
 
 // Counts the stress cycles in a strain record, and shows which maneuvers use up the most life.
 data Options {
-  strain: cli.File,           // CSV with the columns time and microstrain
-  log: cli.File,              // CSV with the columns start, end and maneuver
-  curve: cli.File,            // CSV with the columns range_mpa and cycles
-  out: cli.File?,             // save to this file instead of printing
-  format: Format = :summary,  // what to make
-  modulus: Positive = 200.0,  // Young's modulus
-  ultimate: Positive?,        // ultimate strength, to correct for mean stress by Goodman's rule
-  gate: Gate = 0.0,           // drop full cycles with a smaller range, as noise
+  strain: cli.File,          // CSV with the columns time and microstrain
+  log: cli.File,             // CSV with the columns start, end and maneuver
+  curve: cli.File,           // CSV with the columns range_mpa and cycles
+  out: cli.File?,            // save to this file instead of printing
+  format: Format = :chart,   // what to make
+  modulus: Modulus = 200.0,  // Young's modulus
+  ultimate: Positive?,       // ultimate strength, to correct for mean stress by Goodman's rule
+  gate: Gate = 0.0,          // drop full cycles with a smaller range, as noise
 }
 
 Options is cli.Cli {
@@ -96,6 +100,7 @@ fn run(options: Options) {
   for warning in wording.warnings(assessed) { io.print_error("rainflow: warning: {warning}") }
 
   io.save_or_print(options.out?.path(), add => match options.format {
+    :chart => add(chart.draw(assessed))
     :summary => add(summary.text(assessed))
     :cycles => listing.write(assessed, add)
   }) catch e {

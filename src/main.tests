@@ -18,6 +18,7 @@ test "the result is printed, or saved" with scenarios {
   with_inputs(() => {
     printed = run_command("strain log curve")
     expect printed.exit_code == 0 and printed.stderr == ""
+    expect printed.stdout.starts_with("<svg ")
     expect printed.stdout.contains("uses 0.0005% of the fatigue life")
     expect run_command("strain log curve -o out") == CommandResult {}
     expect read_file("out") == printed.stdout
@@ -26,6 +27,7 @@ test "the result is printed, or saved" with scenarios {
 
 test "each option reaches the result" with scenarios {
   with_inputs(() => {
+    expect run_command("strain log curve -f summary").stdout.starts_with("This record of 3 s")
     expect run_command("strain log curve --modulus 100").stdout.contains("uses 0.0000625% of")
     expect run_command("strain log curve --ultimate 200").stdout.contains("uses 0.004% of")
     expect run_command("strain log curve --gate 101").stdout.contains("uses 0.0004% of")
@@ -70,7 +72,9 @@ test "a wrong command line, or a file that can't be used, has its own exit code"
     expect run_command("strain log curve -o ./log") == refusal(2, "--out would overwrite log")
     expect read_file("log") == log_file
     expect run_command("strain log curve -o missing/out").exit_code == 3
-    for option in ["--modulus 0", "--modulus nan", "--ultimate -1", "--gate -1", "--gate inf"] {
+    for option in [
+      "--modulus 0", "--modulus 2e5", "--modulus nan", "--ultimate -1", "--gate -1", "--gate inf",
+    ] {
       expect run_command("strain log curve {option}").exit_code == 2
     }
   })

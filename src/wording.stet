@@ -1,6 +1,6 @@
 // The numbers and sentences that the chart and the summary both show.
 import ./assessment { Assessment }
-import ./clock
+import ./clock { Clock, Time }
 import ./timeline { Maneuver, Timeline }
 
 // Three significant digits, with an exponent only if the number would otherwise be long.
@@ -35,6 +35,14 @@ pub fn duration(microseconds: Int) -> Text {
   seconds = F64(microseconds) / F64(clock.second)
   if seconds < 120.0 { return "{rounded(seconds)} s" }
   if seconds < 7200.0 { "{rounded(seconds / 60.0)} min" } else { "{rounded(seconds / 3600.0)} h" }
+}
+
+pub fn time(on: Clock, at: Time) -> Text {
+  if on == :seconds {
+    "{on.format(at)} s"
+  } else {
+    on.format(at).replace("T", " ").replace("Z", " UTC")
+  }
 }
 
 // Who a cycle is charged to.

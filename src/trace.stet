@@ -1,0 +1,62 @@
+// The whole record, over the maneuvers that were running.
+import markup
+import ./assessment { Assessment }
+import ./axis
+import ./clock { Clock }
+import ./plot { Plot }
+import ./svg { Box, Panel }
+import ./wording
+
+const left = 44.0
+const line_color = svg.hex(0x52606d)
+
+pub fn panel(assessed: Assessment, width: F64) -> Panel {
+  samples = assessed.record.samples
+  whole =
+    plot.fitted(assessed, samples, Box { x: left, y: 52.0, width: width - left, height: 220.0 }, 8)
+  on = assessed.record.clock
+  times = "{wording.time(on, whole.start)} to {wording.time(on, whole.end)}"
+  var shapes: List<Html> = [
+    svg.text(0.0, 14.0, "Stress record", :heading),
+    svg.text(0.0, 32.0, "Stress in MPa, from {times}.", :note),
+  ]
+  shapes.append(whole.grid())
+  shapes.push(whole.line(assessed, samples, line_color, 0.8))
+  shapes.append(whole.band(assessed))
+
+  axis_top = whole.box.bottom() + plot.band_height + 4.0
+  shapes.append(time_axis(whole, on, axis_top))
+  key = legend(assessed, width - left)
+  shapes.push(key.placed_at(left, axis_top + 30.0))
+  Panel { height: axis_top + 30.0 + key.height, shapes }
+}
+
+fn time_axis(whole: Plot, on: Clock, top: F64) -> List<Html> {
+  var shapes = List<Html>()
+  for (at, label) in axis.time_ticks(on, whole.start, whole.end, 12) {
+    x = whole.x(at)
+    shapes.push(svg.polyline([(x, top), (x, top + 5.0)], svg.muted))
+    shapes.push(svg.text(x, top + 17.0, label, :tick, :middle))
+  }
+
+  shapes
+}
+
+fn legend(assessed: Assessment, width: F64) -> Panel {
+  var shapes = List<Html>(), x = 0.0, y = 0.0
+  for maneuver, name in assessed.timeline.names {
+    label = svg.Lettering.label.fitted(name, 300.0)
+    room = svg.Lettering.label.width_of(label) + 32.0
+    if x + room > width {
+      x = 0.0
+      y += 20.0
+    }
+
+    color = svg.maneuver_color(assessed.timeline, maneuver)
+    shapes.push(svg.rect(Box { x, y, width: 12.0, height: 12.0 }, color))
+    shapes.push(svg.text(x + 17.0, y + 10.0, label, :label))
+    x += room
+  }
+
+  Panel { height: y + 12.0, shapes }
+}
