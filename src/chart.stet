@@ -1,6 +1,7 @@
 // Lays the panels out on one page of SVG.
 import markup
 import ./assessment { Assessment }
+import ./heat_map
 import ./svg { Panel }
 import ./trace
 import ./wording
@@ -12,7 +13,12 @@ const width = 1200.0  // between the margins
 
 pub fn draw(assessed: Assessment) -> Text {
   var shapes = List<Html>(), y = margin
-  for panel in [header(assessed), trace.panel(assessed, width), footer(assessed)] {
+  for panel in [
+    header(assessed),
+    heat_map.panel(assessed, 560.0),
+    trace.panel(assessed, width),
+    footer(assessed),
+  ] {
     shapes.push(panel.placed_at(margin, y))
     y += panel.height + gap
   }

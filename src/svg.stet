@@ -49,6 +49,7 @@ pub table Lettering | size: F64 | weight: Int | color: Color {
   label             | 12.0      | 400         | ink
   note              | 12.0      | 400         | muted
   tick              | 11.0      | 400         | muted
+  small             | 10.0      | 400         | ink
 }
 
 pub type Anchor = start | middle | end

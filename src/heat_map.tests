@@ -1,0 +1,44 @@
+import ./fixtures { assess_plain, is_close }
+
+type Stress = Int where -300 <= it <= 300
+
+test "each cell has the cycles within its edges, and the cells add up to the total" (
+  rest: List<Stress>,
+) {
+  var stresses: List<Int> = [0, 0]
+  stresses.extend(rest.map(stress => Int(stress)))
+  assessed = assess_plain(stresses)
+  Matrix { means, ranges, cells } = matrix_of(assessed.cycles)
+  for cell in cells {
+    expect means.first <= cell.column < means.last and ranges.first <= cell.row < ranges.last
+    inside = assessed.cycles.filter(cycle => {
+      means.value(cell.column) <= cycle.mean < means.value(cell.column + 1)
+        and ranges.value(cell.row) <= cycle.range < ranges.value(cell.row + 1)
+    })
+
+    expect cell.total.cycles == inside.sum(cycle => cycle.kind.cycles())
+    expect cell.total.damage == inside.sum(cycle => cycle.damage)
+  }
+
+  expect is_close(cells.sum(cell => cell.total.damage), assessed.damage)
+}
+
+test "a cell is weighted by its damage, and not by its count" {
+  drawn = Html.join(panel(assess_plain([0, 150, 50, 200]), 500.0).shapes)
+  expect drawn.text()
+    .contains("Range 200 to 210 MPa, mean 100 to 100.05 MPa. Cycles: 0.5. Damage: 80.0%.")
+  expect drawn.text()
+    .contains("Range 100 to 110 MPa, mean 100 to 100.05 MPa. Cycles: 1. Damage: 20.0%.")
+  expect drawn.text().contains("fill=\"{heat(0.8)}\"")
+}
+
+test "more damage is darker" {
+  expect [1.0, 0.3, 0.1, 0.02, 0.002, 0.0002, 1e-300]
+    .map(share => heat(share).to_oklab().0)
+    .is_sorted()
+}
+
+test "counts are short enough for a cell" {
+  expect [0.5, 99.5, 120.0, 9999.0, 9999.5, 2_400_000.0].map(n => short_count(n)).join(" ")
+    == "0.5 99.5 120 9999 10k 2M"
+}
