@@ -1,8 +1,10 @@
 // Lays the panels out on one page of SVG.
 import markup
 import ./assessment { Assessment }
+import ./bars
 import ./heat_map
 import ./svg { Panel }
+import ./tally { Account }
 import ./trace
 import ./wording
 
@@ -12,10 +14,11 @@ const gap = 32.0
 const width = 1200.0  // between the margins
 
 pub fn draw(assessed: Assessment) -> Text {
+  accounts = tally.accounts(assessed.cycles)
   var shapes = List<Html>(), y = margin
   for panel in [
-    header(assessed),
-    heat_map.panel(assessed, 560.0),
+    header(assessed, accounts),
+    damage_panels(assessed, accounts),
     trace.panel(assessed, width),
     footer(assessed),
   ] {
@@ -26,18 +29,28 @@ pub fn draw(assessed: Assessment) -> Text {
   svg.document(width + 2.0 * margin, y, title, shapes)
 }
 
-fn header(assessed: Assessment) -> Panel {
+fn header(assessed: Assessment, accounts: [Account]) -> Panel {
   var shapes: List<Html> = [
     svg.text(0.0, 20.0, title, :title),
     svg.text(0.0, 48.0, wording.life_used(assessed), :lead),
+    svg.text(0.0, 70.0, bars.verdict(assessed, accounts), :lead),
   ]
-  var y = 48.0
+  var y = 70.0
   for warning in wording.warnings(assessed) {
     y += 20.0
     shapes.push(svg.text(0.0, y, "Warning: {warning}", :strong, color: svg.hex(0xb45309)))
   }
 
   Panel { height: y, shapes }
+}
+
+fn damage_panels(assessed: Assessment, accounts: [Account]) -> Panel {
+  left = heat_map.panel(assessed, 590.0)
+  right = bars.panel(assessed, accounts, 560.0)
+  Panel {
+    height: max(left.height, right.height),
+    shapes: [left.placed_at(0.0, 0.0), right.placed_at(width - 560.0, 0.0)],
+  }
 }
 
 fn footer(assessed: Assessment) -> Panel {

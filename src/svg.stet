@@ -87,6 +87,13 @@ pub fn rect(box: Box, fill: Color) -> Html {
     """
 }
 
+pub fn circle(x: F64, y: F64, radius: F64, fill: Color) -> Html {
+  """
+    <circle cx="{px(x)}" cy="{px(y)}" r="{px(radius)}" fill="{fill}"/>
+
+    """
+}
+
 pub fn polyline(points: [(F64, F64)], stroke: Color, thickness: F64 = 1.0) -> Html {
   pairs = points.map(((x, y)) => "{px(x)},{px(y)}").join(" ")
   """

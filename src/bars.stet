@@ -1,0 +1,129 @@
+// Damage by maneuver. Shared cycles have their own bars, with a dot for each maneuver they span.
+import markup
+import ./assessment { Assessment }
+import ./svg { Box, Panel }
+import ./tally { Account }
+import ./timeline { Maneuver, Timeline }
+import ./wording
+
+// Past `most_bars`, a section's smallest accounts are drawn as one bar.
+table Section | title: Str                 | most_bars: Int {
+  own         | "Within one maneuver"      | 16
+  shared      | "Shared between maneuvers" | 7
+}
+
+data Bar { label: Text, tip: Text, maneuvers: List<Maneuver>, damage: F64 }
+
+fn bars_of(section: Section, accounts: [Account], log: Timeline) -> List<Bar> {
+  chosen = accounts.filter(account => account.is_shared() == (section == :shared))
+  alone = if chosen.size > section.most_bars { section.most_bars - 1 } else { chosen.size }
+  var bars = chosen[..alone].map(account => bar_of(account, log))
+  rest = chosen[alone..]
+  if not rest.is_empty() {
+    label = "{rest.size} others"
+    bars.push(Bar {
+      label,
+      tip: label,
+      maneuvers: [],
+      damage: rest.sum(account => account.total.damage),
+    })
+  }
+
+  bars
+}
+
+fn bar_of(account: Account, log: Timeline) -> Bar {
+  owner = wording.owner(log, account.maneuvers)
+  Bar {
+    label: if account.is_shared() { "Shared by {account.maneuvers.size}" } else { owner },
+    tip: "{owner}. Cycles: {wording.cycle_count(account.total.cycles)}.",
+    maneuvers: account.maneuvers,
+    damage: account.total.damage,
+  }
+}
+
+const row_height = 21.0
+const label_width = 150.0
+const dots_width = 130.0
+const share_width = 50.0
+const shared_color = svg.hex(0x52606d)
+
+pub fn panel(assessed: Assessment, accounts: [Account], width: F64) -> Panel {
+  sections = Section.all.map(section => (section, bars_of(section, accounts, assessed.timeline)))
+  longest = sections.flat_map(((_, bars)) => bars.map(bar => bar.damage)).max() else 0.0
+  var shapes: List<Html> = [
+    svg.text(0.0, 14.0, "Damage by maneuver", :heading),
+    svg.text(
+      0.0,
+      32.0,
+      "Each cycle is in just one bar. The dots show the maneuvers that it spans.",
+      :note,
+    ),
+  ]
+  var y = 44.0
+  for (section, bars) in sections {
+    share = wording.share(bars.sum(bar => bar.damage), assessed.damage)
+    shapes.push(svg.text(0.0, y + 14.0, "{section.title}: {share}", :strong))
+    shapes.push(svg.polyline([(0.0, y + 21.0), (width, y + 21.0)], svg.faint))
+    y += 25.0
+    for bar in bars {
+      shapes.push(row(assessed, bar, longest, width).placed_at(0.0, y))
+      y += row_height
+    }
+
+    y += 8.0
+  }
+
+  Panel { height: y - 8.0, shapes }
+}
+
+fn row(assessed: Assessment, bar: Bar, longest: F64, width: F64) -> Panel {
+  log = assessed.timeline
+  left = label_width + dots_width + 12.0
+  length = if bar.damage == 0.0 { 0.0 } else { bar.damage / longest * (width - left - share_width) }
+  color = if bar.maneuvers is [only] { svg.maneuver_color(log, only) } else { shared_color }
+  var shapes: List<Html> = [
+    svg.text(0.0, 14.5, svg.Lettering.label.fitted(bar.label, label_width), :label),
+    svg.rect(Box { x: left, y: 3.0, width: length, height: 15.0 }, color),
+    svg.text(left + length + 6.0, 14.5, wording.share(bar.damage, assessed.damage), :label),
+  ]
+  shapes.append(dots(log, bar.maneuvers))
+  Panel { height: row_height, shapes: [svg.with_tip(bar.tip, shapes)] }
+}
+
+// Each maneuver has a column of its own, so a shared bar's dots line up with its maneuvers' bars.
+fn dots(log: Timeline, maneuvers: [Maneuver]) -> List<Html> {
+  if maneuvers.is_empty() { return [] }
+
+  spacing = dots_width / F64(max(log.names.size, 10))
+  centers =
+    maneuvers.map(maneuver => (label_width + (F64(maneuver) + 0.5) * spacing, row_height / 2.0))
+  var shapes: List<Html> = [svg.polyline([centers[0], centers[centers.size - 1]], svg.muted)]
+  for at, (x, y) in centers {
+    shapes.push(svg.circle(x, y, 4.5, svg.maneuver_color(log, maneuvers[at])))
+  }
+
+  shapes
+}
+
+// Answers the chart's question in a sentence or two.
+pub fn verdict(assessed: Assessment, accounts: [Account]) -> Text {
+  var sentences = List<Text>()
+  if accounts.first_where(account => not account.is_shared()) is some(top)
+      and top.total.damage > 0.0 {
+    name = svg.Lettering.lead.fitted(assessed.timeline.names[top.maneuvers[0]], 400.0)
+    sentences.push(
+      "{name} does the most damage on its own, at {wording.share(top.total.damage, assessed.damage)}."
+    )
+  }
+
+  shared_damage =
+    accounts.filter(account => account.is_shared()).sum(account => account.total.damage)
+  if shared_damage > 0.0 {
+    sentences.push(
+      "Cycles that span several maneuvers do {wording.share(shared_damage, assessed.damage)}."
+    )
+  }
+
+  sentences.join(" ")
+}
