@@ -7,21 +7,26 @@ import ./svg { Panel }
 import ./tally { Account }
 import ./trace
 import ./wording
+import ./worst
 
 const title = "Stress cycles and fatigue damage"
 const margin = 40.0
 const gap = 32.0
 const width = 1200.0  // between the margins
 
-pub fn draw(assessed: Assessment) -> Text {
+pub fn draw(assessed: Assessment, most_marked: Size) -> Text {
   accounts = tally.accounts(assessed.cycles)
-  var shapes = List<Html>(), y = margin
-  for panel in [
+  picked = worst.pick(assessed.cycles, most_marked)
+  var panels: List<Panel> = [
     header(assessed, accounts),
     damage_panels(assessed, accounts),
-    trace.panel(assessed, width),
-    footer(assessed),
-  ] {
+    trace.panel(assessed, picked, width),
+  ]
+  if not picked.is_empty() { panels.push(worst.panel(assessed, picked, width)) }
+  panels.push(footer(assessed))
+
+  var shapes = List<Html>(), y = margin
+  for panel in panels {
     shapes.push(panel.placed_at(margin, y))
     y += panel.height + gap
   }

@@ -29,6 +29,7 @@ data Options {
   curve: cli.File,           // CSV with the columns range_mpa and cycles
   out: cli.File?,            // save to this file instead of printing
   format: Format = :chart,   // what to make
+  worst: Size = 5,           // how many cycles the chart highlights
   modulus: Modulus = 200.0,  // Young's modulus
   ultimate: Positive?,       // ultimate strength, to correct for mean stress by Goodman's rule
   gate: Gate = 0.0,          // drop full cycles with a smaller range, as noise
@@ -40,6 +41,7 @@ Options is cli.Cli {
   curve as "CURVE",
   out as "-o --out",
   format as "-f --format",
+  worst as "--worst N",
   modulus as "--modulus GPA",
   ultimate as "--ultimate MPA",
   gate as "--gate MPA"
@@ -100,7 +102,7 @@ fn run(options: Options) {
   for warning in wording.warnings(assessed) { io.print_error("rainflow: warning: {warning}") }
 
   io.save_or_print(options.out?.path(), add => match options.format {
-    :chart => add(chart.draw(assessed))
+    :chart => add(chart.draw(assessed, options.worst))
     :summary => add(summary.text(assessed))
     :cycles => listing.write(assessed, add)
   }) catch e {

@@ -28,6 +28,10 @@ test "the result is printed, or saved" with scenarios {
 test "each option reaches the result" with scenarios {
   with_inputs(() => {
     expect run_command("strain log curve -f summary").stdout.starts_with("This record of 3 s")
+    for n in 0..=2 {
+      expect run_command("strain log curve --worst {n}").stdout.count("% of the damage") == n
+    }
+
     expect run_command("strain log curve --modulus 100").stdout.contains("uses 0.0000625% of")
     expect run_command("strain log curve --ultimate 200").stdout.contains("uses 0.004% of")
     expect run_command("strain log curve --gate 101").stdout.contains("uses 0.0004% of")

@@ -1,27 +1,36 @@
 // The whole record, over the maneuvers that were running.
 import markup
-import ./assessment { Assessment }
+import ./assessment { Assessment, Cycle }
 import ./axis
 import ./clock { Clock }
 import ./plot { Plot }
 import ./svg { Box, Panel }
 import ./wording
+import ./worst
 
 const left = 44.0
 const line_color = svg.hex(0x52606d)
 
-pub fn panel(assessed: Assessment, width: F64) -> Panel {
+pub fn panel(assessed: Assessment, picked: [Cycle], width: F64) -> Panel {
+  top = 52.0 + worst.lane_height * F64(picked.size)
   samples = assessed.record.samples
   whole =
-    plot.fitted(assessed, samples, Box { x: left, y: 52.0, width: width - left, height: 220.0 }, 8)
+    plot.fitted(assessed, samples, Box { x: left, y: top, width: width - left, height: 220.0 }, 8)
   on = assessed.record.clock
   times = "{wording.time(on, whole.start)} to {wording.time(on, whole.end)}"
+  hint = if picked.is_empty() {
+    ""
+  } else {
+    " A red line joins the turning points of each of the worst cycles."
+  }
+
   var shapes: List<Html> = [
     svg.text(0.0, 14.0, "Stress record", :heading),
-    svg.text(0.0, 32.0, "Stress in MPa, from {times}.", :note),
+    svg.text(0.0, 32.0, "Stress in MPa, from {times}.{hint}", :note),
   ]
   shapes.append(whole.grid())
   shapes.push(whole.line(assessed, samples, line_color, 0.8))
+  shapes.append(worst.marks(picked, whole))
   shapes.append(whole.band(assessed))
 
   axis_top = whole.box.bottom() + plot.band_height + 4.0

@@ -1,0 +1,32 @@
+import ./fixtures { assess_plain }
+
+test "the worst cycles are picked by damage, where a half cycle counts half" {
+  // The full cycle of 90 does more damage than the half cycle of 100.
+  cycles = assess_plain([0, 95, 5, 100, 60, 70, 50]).cycles
+  expect pick(cycles, 3).map(cycle => cycle.range) == [90.0, 100.0, 50.0]
+  expect pick(cycles, 99).size == 4
+  expect pick(cycles, 0).is_empty()
+  expect pick(cycles.map(cycle => Cycle { ..cycle, damage: 0.0 }), 3).is_empty()
+}
+
+test "a highlight runs from one turning point to the other" {
+  assessed = assess_plain([0, 0, 50, 75, 75, 70])
+  on = plot.fitted(
+    assessed,
+    assessed.record.samples,
+    Box { x: 0.0, y: 0.0, width: 50.0, height: 100.0 },
+    2,
+  )
+  drawn = Html.join(marks(pick(assessed.cycles, 1), on))
+  for shape in [`points="10,100 30,25"`, `cx="10" cy="100"`, `cx="30" cy="25"`] {
+    expect drawn.text().contains(shape)
+  }
+}
+
+test "a close-up says how bad its cycle is, and whose" {
+  assessed = assess_plain([0, 150, 50, 200], "0,2,Start\n2,3,Run\n")
+  drawn = Html.join(panel(assessed, pick(assessed.cycles, 5), 1200.0).shapes)
+  for words in ["80.0% of the damage", "Shared by 2 maneuvers", "100 MPa full cycle, over 1 s"] {
+    expect drawn.text().contains(words)
+  }
+}
