@@ -16,8 +16,13 @@ data Matrix { means: Axis, ranges: Axis, cells: List<Cell> }
 fn matrix_of(cycles: [Cycle]) -> Matrix {
   // A record that never moves has no cycles, and gets an empty map around zero.
   all_means = cycles.map(cycle => cycle.mean)
-  means = axis.covering(all_means.min() else 0.0, all_means.max() else 0.0, most_bins)
-  ranges = axis.covering(0.0, cycles.map(cycle => cycle.range).max() else 0.0, most_bins)
+  (low, high) = (all_means.min() else 0.0, all_means.max() else 0.0)
+  largest = cycles.map(cycle => cycle.range).max() else 0.0
+
+  // If the means are all much the same, zooming in would make their differences look important.
+  padding = max(largest / 2.0 - (high - low), 0.0) / 2.0
+  means = axis.covering(low - padding, high + padding, most_bins)
+  ranges = axis.covering(0.0, largest, most_bins)
 
   places = cycles.map(cycle => (means.step_of(cycle.mean), ranges.step_of(cycle.range)))
   var cells = List<Cell>()

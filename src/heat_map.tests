@@ -26,9 +26,9 @@ test "each cell has the cycles within its edges, and the cells add up to the tot
 test "a cell is weighted by its damage, and not by its count" {
   drawn = Html.join(panel(assess_plain([0, 150, 50, 200]), 500.0).shapes)
   expect drawn.text()
-    .contains("Range 200 to 210 MPa, mean 100 to 100.05 MPa. Cycles: 0.5. Damage: 80.0%.")
+    .contains("Range 200 to 210 MPa, mean 100 to 105 MPa. Cycles: 0.5. Damage: 80.0%.")
   expect drawn.text()
-    .contains("Range 100 to 110 MPa, mean 100 to 100.05 MPa. Cycles: 1. Damage: 20.0%.")
+    .contains("Range 100 to 110 MPa, mean 100 to 105 MPa. Cycles: 1. Damage: 20.0%.")
   expect drawn.text().contains("fill=\"{heat(0.8)}\"")
 }
 
