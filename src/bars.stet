@@ -111,7 +111,13 @@ pub fn verdict(assessed: Assessment, accounts: [Account]) -> Text {
   var sentences = List<Text>()
   if accounts.first_where(account => not account.is_shared()) is some(top)
       and top.total.damage > 0.0 {
-    name = svg.Lettering.lead.fitted(assessed.timeline.names[top.maneuvers[0]], 400.0)
+    logged = assessed.timeline.names[top.maneuvers[0]]
+    name = if logged == timeline.unlogged {
+      "Unlogged time"
+    } else {
+      svg.Lettering.lead.fitted(logged, 400.0)
+    }
+
     sentences.push(
       "{name} does the most damage on its own, at {wording.share(top.total.damage, assessed.damage)}."
     )

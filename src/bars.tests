@@ -19,6 +19,12 @@ test "a shared cycle has its own bar, to the same scale" {
     == "Start does the most damage on its own, at 20.0%. Cycles that span several maneuvers do 80.0%."
 }
 
+test "a gap in the log can be the worst" {
+  assessed = assess_plain([0, 100])
+  expect verdict(assessed, tally.accounts(assessed.cycles))
+    == "Unlogged time does the most damage on its own, at 100.0%."
+}
+
 test "nothing is blamed if there's no damage" { expect verdict(assess_plain([5, 5]), []) == "" }
 
 test "the bars add up to the total, even when there are too many to draw" {

@@ -71,14 +71,16 @@ pub fn text(
 
 // An estimate, since the viewer chooses the font.
 pub fn Lettering.width_of(self, words: Str) -> F64 {
-  F64(unicode.display_width(words)) * @letter_width()
+  capitals = words.bytes.count(byte => byte is 'A'..='Z')
+  @size * (0.52 * F64(unicode.display_width(words)) + 0.2 * F64(capitals))
 }
 
+// Cuts the words short if they're wider than `width`.
 pub fn Lettering.fitted(self, words: Str, width: F64) -> Text {
-  unicode.truncate(words, (width / @letter_width()).to_int_clamped(1, 1000))
+  var columns = (2.0 * width / @size).to_int_clamped(1)
+  while columns > 1 and @width_of(unicode.truncate(words, columns)) > width { columns -= 1 }
+  unicode.truncate(words, columns)
 }
-
-fn Lettering.letter_width(self) -> F64 { @size * 0.55 }
 
 pub fn rect(box: Box, fill: Color) -> Html {
   """
