@@ -13,3 +13,20 @@
 5. Each cycle's damage is counted once: the bars add up to the total, and so does the heat map.
 6. A larger swing about the same mean never does less damage.
 7. Input that can't be trusted is refused, with its file and line. No row is skipped or guessed at.
+
+## Other rules
+- The first and last samples are turning points, unless the strain never moves. Then there are no points and no cycles.
+- The record is counted as it stands, and not as a block that repeats. So "would last N such records" is a little hopeful where the half cycles do much of the damage.
+- Strain is rounded to a millionth of a microstrain, and time to a microsecond. Strain beyond 100% is refused, as is a blank or NaN. A jump in time is not a gap: the strain is taken to move steadily across it.
+- Zero strain is zero stress. Any stress that was there when the gauge was zeroed has to be added to the record.
+- If the strain rests at a turning point, the rest isn't part of a cycle that starts or ends there.
+- The gate never drops a half cycle, or changes a larger cycle.
+- The fatigue curve is straight between its points on log-log axes, and is extended past both ends. Going past the top gets a warning. Its rows may be in any order, but a larger range has to have fewer cycles.
+- With `--ultimate`, a compressive mean earns no credit, and a mean that reaches the ultimate strength is refused. The fatigue limit applies to the corrected range, but the chart shows the measured one.
+- The modulus has to be from 0.001 to 2000 GPa, which catches one that's given in MPa.
+- Log entries may be in any order, and those outside the record are left out. Names that differ only in case are one maneuver.
+- Time that the log doesn't cover gets a warning, and counts as a maneuver, so a cycle that runs into it is shared.
+- Warnings go to standard error and onto the chart, and don't change the exit code.
+- The chart has up to 16 bars for single maneuvers and 7 for shared sets. Past that, the last bar holds all the smallest. The summary lists every one. Maneuvers' colors repeat after 12.
+- A cycle that does no damage is never highlighted.
+- `--out` can't name one of the inputs.
