@@ -30,8 +30,9 @@ pub fn count(strains: [Strain]) -> List<Cycle> {
   // `open` is a chain of half cycles, from the first point to the latest.
   var closed = List<Cycle>(), open = List<Cycle>()
   for next in 1..strains.size {
-    invariant is_chain(open, next - 1)
     invariant every cycle in closed { cycle.from < cycle.to < next }
+
+    // The closed and the open cycles together account for the points so far.
     invariant every point in 0..strains.size {
       closed.sum(cycle => halves_at(cycle, point)) + open.sum(cycle => halves_at(cycle, point))
         == neighbors(point, next)
@@ -45,7 +46,6 @@ pub fn count(strains: [Strain]) -> List<Cycle> {
     while open.size >= 2 and closes(open[open.size - 2], latest, strains) {
       invariant is_chain(open, latest.from)
       invariant latest.from < latest.to and latest.to == next and latest.kind == :half
-      invariant every cycle in closed { cycle.from < cycle.to < next }
       invariant every point in 0..strains.size {
         closed.sum(cycle => halves_at(cycle, point))
             + open.sum(cycle => halves_at(cycle, point))
@@ -128,5 +128,4 @@ pub proof fn steady_sample_changes_no_count(plain: [Sample], padded: [Sample], a
   claim count_record(padded).cycles == count_record(plain).cycles
 
   turning.steady_sample_changes_no_turn(plain[..at], padded[at], plain[at..])
-  prove plain[..at] + plain[at..] == plain
 }

@@ -20,8 +20,6 @@ pub fn Record.end(self) -> Time { @samples[@samples.size - 1].time }
 pub fn parse(text: Str) -> Record {
   var known_clock: Clock? = none, samples = List<Sample>()
   sheet.each_row(text, ["time", "microstrain"], (line, cells) => {
-    invariant every i in 1..samples.size { samples[i - 1].time < samples[i].time }
-
     file_clock = known_clock
       else Clock.of(cells[0])
       else fail sheet.bad_cell(line, "seconds, or a time like 2027-01-08T06:00:00", cells[0])

@@ -41,9 +41,6 @@ pub fn points(samples: [Sample]) -> List<Point> {
   for at, sample in samples {
     invariant found.map(point => Int(point.strain)) == turns(samples[..at])
     invariant every i in 1..found.size { found[i - 1].strain != found[i].strain }
-    invariant every i in 2..found.size {
-      not is_between(found[i - 2].strain, found[i - 1].strain, found[i].strain)
-    }
 
     n = found.size
     point = Point { strain: sample.strain, reached: sample.time, left: sample.time }
