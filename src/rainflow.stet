@@ -1,6 +1,8 @@
 // Rainflow counting by the four-point method. What never closes is counted in half cycles.
+part proofs/rainflow
+
 import ./record { Sample, Strain }
-import ./turning
+import ./turning { is_between }
 
 pub table Kind | halves: Int {
   half         | 1
@@ -25,13 +27,39 @@ pub fn count(strains: [Strain]) -> List<Cycle> {
   // No rise or fall is lost, and none is counted twice.
   claim result.sum(cycle => distance_in(cycle, strains)) == distance_along(strains)
 
+  // On its way from one of a cycle's turning points to the other, the strain never passes either.
+  claim every cycle in result { is_swing(strains, cycle.from, cycle.to) }
+
+  // A full cycle lies within the swing around it: the strain came from at least as far as the
+  // cycle's second point, and then goes back at least as far as its first.
+  claim every cycle in result {
+    if cycle.kind == :full { is_entered(cycle, strains) and is_closed(cycle, strains) }
+  }
+
+  // Cycles nest: one that starts inside another also ends inside it.
+  claim every outer in result {
+    every inner in result { nests(outer, inner) }
+  }
+
+  // The half cycles run from one end of the record to the other, with no gap or overlap.
+  claim every at in 0..strains.size - 1 { result.count(cycle => is_half_over(cycle, at)) == 1 }
+
+  // Nothing more can close among the half cycles, which are listed last and in order.
+  claim every i in 1..result.size {
+    if result[i - 1].kind == :half {
+      result[i].kind == :half and result[i - 1].to == result[i].from
+    }
+  }
+
+  claim every i in 2..result.size {
+    if result[i - 2].kind == :half { not can_close(result[i - 2], result[i], strains) }
+  }
+
   if strains.is_empty() { return [] }
 
   // `open` is a chain of half cycles, from the first point to the latest.
   var closed = List<Cycle>(), open = List<Cycle>()
   for next in 1..strains.size {
-    invariant every cycle in closed { cycle.from < cycle.to < next }
-
     // The closed and the open cycles together account for the points so far.
     invariant every point in 0..strains.size {
       closed.sum(cycle => halves_at(cycle, point)) + open.sum(cycle => halves_at(cycle, point))
@@ -42,9 +70,11 @@ pub fn count(strains: [Strain]) -> List<Cycle> {
         + open.sum(cycle => distance_in(cycle, strains))
       == distance_along(strains[..next])
 
+    invariant are_nested_loops(closed, strains) and is_residue(open, next - 1, strains)
+    invariant every cycle in closed { cycle.to < next - 1 and is_clear_of_all(cycle, open) }
+
     var latest = Cycle { from: next - 1, to: next, kind: :half }
     while open.size >= 2 and closes(open[open.size - 2], latest, strains) {
-      invariant is_chain(open, latest.from)
       invariant latest.from < latest.to and latest.to == next and latest.kind == :half
       invariant every point in 0..strains.size {
         closed.sum(cycle => halves_at(cycle, point))
@@ -57,6 +87,12 @@ pub fn count(strains: [Strain]) -> List<Cycle> {
           + open.sum(cycle => distance_in(cycle, strains))
           + distance_in(latest, strains)
         == distance_along(strains[..next + 1])
+
+      invariant are_nested_loops(closed, strains) and is_residue(open, latest.from, strains)
+      invariant is_swing(strains, latest.from, latest.to)
+      invariant every cycle in closed {
+        cycle.to < next and is_clear_of_all(cycle, open) and is_clear_of(cycle, latest)
+      }
 
       inner = open.pop() else panic("there are two open swings")
       outer = open.pop() else panic("there are two open swings")
@@ -77,10 +113,42 @@ fn closes(before: Cycle, after: Cycle, strains: [Strain]) -> Bool {
   a <= c <= b <= d or a >= c >= b >= d
 }
 
-spec fn is_chain(swings: [Cycle], end: Int) -> Bool {
-  (every swing in swings { swing.kind == :half and swing.from < swing.to <= end })
-    and (every i in 1..swings.size { swings[i - 1].to == swings[i].from })
-    and (swings.size == 0 or swings[swings.size - 1].to == end)
+// Whether every strain from one position to the other is between the strains at those two.
+spec fn is_swing(strains: [Strain], from: Int, to: Int) -> Bool {
+  0 <= from < to < strains.size
+    and every at in from..to { is_between(strains[from], strains[at], strains[to]) }
+}
+
+// Whether one swing leads to the cycle's first point from the level of its second, or beyond.
+spec fn is_entered(cycle: Cycle, strains: [Strain]) -> Bool {
+  cycle.to < strains.size and any before in 0..cycle.from {
+    is_swing(strains, before, cycle.from)
+      and is_between(strains[before], strains[cycle.to], strains[cycle.from])
+  }
+}
+
+// Whether one swing leads from the cycle's second point to the level of its first, or beyond.
+spec fn is_closed(cycle: Cycle, strains: [Strain]) -> Bool {
+  cycle.from < strains.size and any after in cycle.to + 1..strains.size {
+    is_swing(strains, cycle.to, after)
+      and is_between(strains[cycle.to], strains[cycle.from], strains[after])
+  }
+}
+
+spec fn nests(outer: Cycle, inner: Cycle) -> Bool {
+  if outer.from < inner.from < outer.to { inner.to < outer.to } else { true }
+}
+
+spec fn is_half_over(cycle: Cycle, at: Int) -> Bool {
+  cycle.kind == :half and cycle.from <= at < cycle.to
+}
+
+// Whether there's a swing between these two, and each of them goes back over all of it.
+spec fn can_close(before: Cycle, after: Cycle, strains: [Strain]) -> Bool {
+  before.from < before.to < after.from < after.to < strains.size
+    and strains[before.to] != strains[after.from]
+    and is_between(strains[before.from], strains[after.from], strains[before.to])
+    and is_between(strains[after.from], strains[before.to], strains[after.to])
 }
 
 spec fn halves_at(cycle: Cycle, point: Int) -> Int {
@@ -121,7 +189,7 @@ pub fn count_record(samples: [Sample]) -> Count {
 pub proof fn steady_sample_changes_no_count(plain: [Sample], padded: [Sample], at: Int) {
   require 0 < at < plain.size and padded.size == plain.size + 1
   require padded == plain[..at] + [padded[at]] + plain[at..]
-  require turning.is_between(plain[at - 1].strain, padded[at].strain, plain[at].strain)
+  require is_between(plain[at - 1].strain, padded[at].strain, plain[at].strain)
 
   claim count_record(padded).points.map(point => point.strain)
     == count_record(plain).points.map(point => point.strain)

@@ -62,6 +62,11 @@ test "equal swings close" {
   expect count_of([0, 5, 0, 5, 0]).swings() == [(5, 0, :full), (0, 5, :half), (5, 0, :half)]
 }
 
+test "a swing stays open until the strain gets back to its start" {
+  expect count_of([0, 8, 2, 7]).swings() == [(0, 8, :half), (8, 2, :half), (2, 7, :half)]
+  expect count_of([3, 8, 2, 9]).swings() == [(3, 8, :half), (8, 2, :half), (2, 9, :half)]
+}
+
 test "short records" {
   expect count_of([]).cycles.is_empty()
   expect count_of([3, 3]).cycles.is_empty()
