@@ -19,7 +19,7 @@
 - The record is counted as it stands, and not as a block that repeats. So "would last N such records" is a little hopeful where the half cycles do much of the damage.
 - Strain is rounded to a millionth of a microstrain, and time to a microsecond. Strain beyond 100% is refused, as is a blank or NaN. A jump in time is not a gap: the strain is taken to move steadily across it.
 - Zero strain is zero stress. Any stress that was there when the gauge was zeroed has to be added to the record.
-- If the strain rests at a turning point, the rest isn't part of a cycle that starts or ends there.
+- If the strain rests at a turning point, the rest isn't part of a cycle that starts or ends there. So an added sample with exactly a turning point's strain can shorten a cycle's span, and take a maneuver out of it. No other sample along a rise or fall can.
 - The gate never drops a half cycle, or changes a larger cycle.
 - The fatigue curve is straight between its points on log-log axes, and is extended past both ends. Going past the top gets a warning. Its rows may be in any order, but a larger range has to have fewer cycles.
 - With `--ultimate`, a compressive mean earns no credit, and a mean that reaches the ultimate strength is refused. The fatigue limit applies to the corrected range, but the chart shows the measured one.

@@ -1,7 +1,7 @@
 // Rainflow counting by the four-point method. What never closes is counted in half cycles.
 part proofs/rainflow
 
-import ./record { Sample, Strain }
+import ./record { Sample, Strain, is_in_order }
 import ./turning { is_between }
 
 pub table Kind | halves: Int {
@@ -179,21 +179,27 @@ spec fn distance_along(strains: [Strain]) -> Int {
 pub data Count { points: List<turning.Point>, cycles: List<Cycle> }
 
 pub fn count_record(samples: [Sample]) -> Count {
+  proved require is_in_order(samples)
+
   points = turning.points(samples)
   cycles = count(points.map(point => point.strain))
   Count { points, cycles }
 }
 
 // A sample that's added along a steady rise or fall changes no turning point's strain, and no
-// cycle. Nor, then, does any number of them.
+// cycle. Nor, then, does any number of them. Unless it could lengthen a rest, it changes no times.
 pub proof fn steady_sample_changes_no_count(plain: [Sample], padded: [Sample], at: Int) {
   require 0 < at < plain.size and padded.size == plain.size + 1
+  require is_in_order(plain) and is_in_order(padded)
   require padded == plain[..at] + [padded[at]] + plain[at..]
   require is_between(plain[at - 1].strain, padded[at].strain, plain[at].strain)
 
   claim count_record(padded).points.map(point => point.strain)
     == count_record(plain).points.map(point => point.strain)
   claim count_record(padded).cycles == count_record(plain).cycles
+  claim if turning.is_steady(plain[at - 1], padded[at], plain[at]) {
+    count_record(padded) == count_record(plain)
+  }
 
   turning.steady_sample_changes_no_turn(plain[..at], padded[at], plain[at..])
 }

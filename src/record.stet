@@ -12,7 +12,13 @@ pub data Sample { time: Time, strain: Strain }
 
 pub type Record { pub readonly clock: Clock, pub readonly samples: List<Sample> }
   claim @samples.size >= 2
-  claim every i in 1..@samples.size { @samples[i - 1].time < @samples[i].time }
+  claim is_in_order(@samples)
+
+pub spec fn is_in_order(samples: [Sample]) -> Bool {
+  every j in 0..samples.size {
+    every i in 0..j { samples[i].time < samples[j].time }
+  }
+}
 
 pub fn Record.start(self) -> Time { @samples[0].time }
 pub fn Record.end(self) -> Time { @samples[@samples.size - 1].time }

@@ -41,3 +41,12 @@ test "matches the textbook definition" (strains: List<Small>) {
   if distinct.size == 1 { expected.clear() }
   expect turns_of(strains.map(strain => Int(strain))) == expected
 }
+
+test "an added sample moves a point's time only if it has that point's strain" {
+  plain = [Sample { time: 0, strain: 0 }, Sample { time: 10, strain: 5 }]
+  added = Sample { time: 4, strain: each(0..=5) }
+  expect points([plain[0], added, plain[1]]) == [
+    Point { strain: 0, reached: 0, left: if added.strain == 0 { 4 } else { 0 } },
+    Point { strain: 5, reached: if added.strain == 5 { 4 } else { 10 }, left: 10 },
+  ]
+}
