@@ -2,7 +2,7 @@
 part proofs/rainflow
 
 import ./record { Sample, Strain, is_in_order }
-import ./turning { is_between }
+import ./turning { distance_along, is_between }
 
 pub table Kind | halves: Int {
   half         | 1
@@ -55,6 +55,11 @@ pub fn count(strains: [Strain]) -> List<Cycle> {
     if result[i - 2].kind == :half { not can_close(result[i - 2], result[i], strains) }
   }
 
+  // The largest swing, between the highest point and the lowest, is one of the cycles.
+  claim if strains.size >= 2 and alternates(strains) {
+    any cycle in result { spans_all(cycle, strains, strains.size - 1) }
+  }
+
   if strains.is_empty() { return [] }
 
   // `open` is a chain of half cycles, from the first point to the latest.
@@ -103,6 +108,7 @@ pub fn count(strains: [Strain]) -> List<Cycle> {
     open.push(latest)
   }
 
+  proof if strains.size >= 2 and alternates(strains) { widest_spans_all(open, strains, open.size) }
   closed + open
 }
 
@@ -151,6 +157,19 @@ spec fn can_close(before: Cycle, after: Cycle, strains: [Strain]) -> Bool {
     and is_between(strains[after.from], strains[before.to], strains[after.to])
 }
 
+// Whether peaks and valleys take turns.
+spec fn alternates(strains: [Strain]) -> Bool {
+  (every i in 1..strains.size { strains[i - 1] != strains[i] })
+    and (every i in 2..strains.size { not is_between(strains[i - 2], strains[i - 1], strains[i]) })
+}
+
+// Whether every strain up to position `last` is between the strains of the cycle's two points.
+spec fn spans_all(cycle: Cycle, strains: [Strain], last: Int) -> Bool {
+  cycle.from < cycle.to <= last < strains.size and every at in 0..=last {
+    is_between(strains[cycle.from], strains[at], strains[cycle.to])
+  }
+}
+
 spec fn halves_at(cycle: Cycle, point: Int) -> Int {
   if point == cycle.from or point == cycle.to { cycle.kind.halves } else { 0 }
 }
@@ -167,19 +186,24 @@ spec fn distance_in(cycle: Cycle, strains: [Strain]) -> Int {
   if cycle.kind == :full { 2 * one_way } else { one_way }
 }
 
-spec fn distance_along(strains: [Strain]) -> Int {
-  n = strains.size
-  if n < 2 {
-    0
-  } else {
-    distance_along(strains[..n - 1]) + (strains[n - 1] - strains[n - 2]).abs()
-  }
-}
-
 pub data Count { points: List<turning.Point>, cycles: List<Cycle> }
 
 pub fn count_record(samples: [Sample]) -> Count {
   proved require is_in_order(samples)
+
+  // The cycles add up to all the rising and falling from each sample to the next.
+  spec strains = result.points.map(point => point.strain)
+  claim result.cycles.sum(cycle => distance_in(cycle, strains))
+    == distance_along(samples.map(sample => sample.strain))
+
+  // If the strain moves at all, one cycle runs between the highest sample and the lowest.
+  claim if any sample in samples { sample.strain != samples[0].strain } {
+    any cycle in result.cycles {
+      every sample in samples {
+        is_between(strains[cycle.from], sample.strain, strains[cycle.to])
+      }
+    }
+  }
 
   points = turning.points(samples)
   cycles = count(points.map(point => point.strain))

@@ -54,6 +54,21 @@ spec fn moves_between(from: Point, to: Point, samples: [Sample]) -> Bool {
   }
 }
 
+spec fn is_spanned(strain: Int, found: [Point]) -> Bool {
+  (any point in found { point.strain <= strain })
+    and (any point in found { strain <= point.strain })
+}
+
+// All the rising and falling, added up.
+pub spec fn distance_along(strains: [Strain]) -> Int {
+  n = strains.size
+  if n < 2 {
+    0
+  } else {
+    distance_along(strains[..n - 1]) + (strains[n - 1] - strains[n - 2]).abs()
+  }
+}
+
 // A record that never moves has no turning points.
 pub fn points(samples: [Sample]) -> List<Point> {
   proved require is_in_order(samples)
@@ -75,9 +90,19 @@ pub fn points(samples: [Sample]) -> List<Point> {
     not is_between(result[i - 2].strain, result[i - 1].strain, result[i].strain)
   }
 
+  // No rise or fall is left out, and no sample goes beyond the points.
+  claim distance_along(result.map(point => point.strain))
+    == distance_along(samples.map(sample => sample.strain))
+  claim if not result.is_empty() {
+    every sample in samples { is_spanned(sample.strain, result) }
+  }
+
   var found = List<Point>()
   for at, sample in samples {
     invariant found == turns(samples[..at])
+    invariant distance_along(found.map(point => point.strain))
+      == distance_along(samples[..at].map(earlier => earlier.strain))
+    invariant every earlier in samples[..at] { is_spanned(earlier.strain, found) }
     invariant found.is_empty() == (at == 0)
     invariant if at > 0 {
       found[0].reached == samples[0].time and found[found.size - 1].left == samples[at - 1].time

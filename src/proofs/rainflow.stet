@@ -1,4 +1,4 @@
-// What stays true while `count` runs.
+// What stays true while `count` runs, and why its largest swing is counted.
 part of rainflow
 
 spec fn are_nested_loops(closed: [Cycle], strains: [Strain]) -> Bool {
@@ -25,6 +25,7 @@ spec fn is_chain(swings: [Cycle], end: Int) -> Bool {
   (every swing in swings { swing.kind == :half and swing.from < swing.to <= end })
     and (every i in 1..swings.size { swings[i - 1].to == swings[i].from })
     and (swings.size == 0 or swings[swings.size - 1].to == end)
+    and (if swings.size == 0 { end == 0 } else { swings[0].from == 0 })
 }
 
 // Whether a cycle is wholly inside a swing, or wholly outside it.
@@ -36,4 +37,49 @@ spec fn is_clear_of(cycle: Cycle, swing: Cycle) -> Bool {
 
 spec fn is_clear_of_all(cycle: Cycle, swings: [Cycle]) -> Bool {
   every swing in swings { is_clear_of(cycle, swing) }
+}
+
+spec fn range_of(swing: Cycle, strains: [Strain]) -> Int {
+  if swing.from >= strains.size or swing.to >= strains.size { return 0 }
+  (strains[swing.to] - strains[swing.from]).abs()
+}
+
+// The position of the widest of the first `n` swings, and of equals the last.
+spec fn widest(open: [Cycle], strains: [Strain], n: Int) -> Int {
+  require 1 <= n <= open.size
+  claim 0 <= result < n
+
+  if n == 1 { return 0 }
+  if range_of(open[n - 1], strains) >= range_of(open[n - 2], strains) {
+    n - 1
+  } else {
+    widest(open, strains, n - 1)
+  }
+}
+
+// The swings that can't close grow and then shrink, since one that was no larger than both of its
+// neighbors would close. So the widest spans all the others.
+proof fn widest_spans_all(open: [Cycle], strains: [Strain], n: Int) {
+  require alternates(strains) and is_residue(open, strains.size - 1, strains)
+  require 1 <= n <= open.size
+
+  claim spans_all(open[widest(open, strains, n)], strains, open[n - 1].to)
+
+  prove open[0].from == 0
+
+  if n >= 2 {
+    widest_spans_all(open, strains, n - 1)
+    swings_turn(open[n - 2], open[n - 1], strains)
+    if n >= 3 { swings_turn(open[n - 3], open[n - 2], strains) }
+  }
+}
+
+proof fn swings_turn(first: Cycle, second: Cycle, strains: [Strain]) {
+  require alternates(strains) and first.to == second.from
+  require is_swing(strains, first.from, first.to) and is_swing(strains, second.from, second.to)
+
+  claim not is_between(strains[first.from], strains[first.to], strains[second.to])
+
+  prove is_between(strains[first.from], strains[first.to - 1], strains[first.to])
+  prove is_between(strains[first.to], strains[first.to + 1], strains[second.to])
 }
