@@ -66,8 +66,12 @@ fn Timeline.extend(edit self, start: Time, end: Time, name: Str, edit known: Map
   require start < end
   require @runs.is_empty() or @runs[@runs.size - 1].end == start
 
-  maneuver = known.get_or_insert(unicode.name_key(name), @names.size)
-  if maneuver == @names.size { @names.push(name) }
+  key = unicode.name_key(name)
+  maneuver = known.get_or_insert(key, @names.size)
+  if maneuver == @names.size {
+    // Other modules know a gap by its exact name, so the log can't choose another spelling for it.
+    @names.push(if key == unicode.name_key(unlogged) { unlogged } else { name })
+  }
 
   if @runs.last() is some(last) and last.maneuver == maneuver {
     @runs[@runs.size - 1].end = end

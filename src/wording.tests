@@ -24,3 +24,8 @@ test "gaps in the log and cycles beyond the curve get a warning" {
     "The fatigue curve ends at 1000 MPa, and was extended for 1 larger cycle.",
   ]
 }
+
+test "a gap gets its warning, even if the log has an entry that's named like one" {
+  expect warnings(assess_plain([0, 1, 0], "0,1,(Not Logged)\n"))
+    == ["The log doesn't cover 2 s of the record."]
+}
