@@ -12,12 +12,21 @@ pub type Maneuver = Size
 // One unbroken run of a maneuver.
 pub data Run { start: Time, end: Time, maneuver: Maneuver }
 
-// The runs cover the record with no gaps. The names are in order of first appearance.
+// The names are in order of first appearance.
 pub type Timeline { pub readonly names: List<Text>, pub readonly runs: List<Run> }
-  claim every run in @runs { run.start < run.end }
+  claim every run in @runs { run.start < run.end and run.maneuver < @names.size }
+  // Each run starts just as the one before it ends, and is of another maneuver.
+  claim every i in 1..@runs.size {
+    @runs[i - 1].end == @runs[i].start and @runs[i - 1].maneuver != @runs[i].maneuver
+  }
   claim every j in 0..@runs.size {
     every i in 0..j { @runs[i].end <= @runs[j].start }
   }
+
+// Whether the runs go from `start` to `end`, and no further.
+pub spec fn Timeline.covers(self, start: Time, end: Time) -> Bool {
+  @runs.size > 0 and @runs[0].start == start and @runs[@runs.size - 1].end == end
+}
 
 // Returns the maneuvers that ran for any time between `from` and `to`, in order and each once.
 pub fn Timeline.maneuvers_between(self, from: Time, to: Time) -> List<Maneuver> {
@@ -33,6 +42,11 @@ pub fn Timeline.maneuvers_between(self, from: Time, to: Time) -> List<Maneuver> 
 
   claim every i in 1..result.size { result[i - 1] < result[i] }
 
+  // Something is running at every moment.
+  claim if @runs.size > 0 and @runs[0].start <= from < to <= @runs[@runs.size - 1].end {
+    result.size > 0
+  }
+
   first = @runs.partition_point(run => run.end <= from)
   last = @runs.partition_point(run => run.start < to)
   var found = List<Maneuver>()
@@ -45,12 +59,77 @@ pub fn Timeline.maneuvers_between(self, from: Time, to: Time) -> List<Maneuver> 
   found
 }
 
-data Entry { start: Time, end: Time, name: Text, line: Int }
+data Entry { start: Time, end: Time, name: Text, line: Int } where start < end
 
 // Reads a log, and keeps the part of it from `start` to `end`.
 pub fn parse(text: Str, log_clock: Clock, start: Time, end: Time) -> Timeline {
+  require start < end
+  claim if succeeds { result.covers(start, end) }
+
+  of_entries(parse_entries(text, log_clock), start, end)
+}
+
+fn of_entries(entries: [Entry], start: Time, end: Time) -> Timeline {
+  require start < end
+  proved require are_in_order(entries)
+  claim result.covers(start, end)
+
+  // Wherever a run and an entry overlap, they have the same name, apart from its case.
+  claim every run in result.runs {
+    every entry in entries {
+      if run.start < entry.end and entry.start < run.end {
+        unicode.name_key(result.names[run.maneuver]) == unicode.name_key(entry.name)
+      }
+    }
+  }
+
+  // No maneuver is charged with a moment that the log doesn't cover.
+  claim every run in result.runs {
+    result.names[run.maneuver] == unlogged or is_logged(run.start, run.end, entries)
+  }
+
+  // No maneuver is listed twice, which would make its cycles look shared.
+  claim every j in 0..result.names.size {
+    every i in 0..j {
+      unicode.name_key(result.names[i]) != unicode.name_key(result.names[j])
+    }
+  }
+
   var timeline = Timeline { names: [], runs: [] }, known = Map<Text, Maneuver>(), covered = start
-  for entry in parse_entries(text, log_clock) {
+  for at, entry in entries {
+    invariant start <= covered <= end
+    invariant if timeline.runs.is_empty() {
+      covered == start
+    } else {
+      timeline.covers(start, covered)
+    }
+
+    invariant every later in entries[at..] { covered == start or covered <= later.start }
+    invariant every earlier in entries[..at] {
+      earlier.end <= covered or covered == end or earlier.start >= end
+    }
+
+    invariant every i, name in timeline.names { known.get(unicode.name_key(name)) == i }
+    invariant every key, i in known {
+      i < timeline.names.size and unicode.name_key(timeline.names[i]) == key
+    }
+
+    invariant every name in timeline.names {
+      if unicode.name_key(name) == unicode.name_key(unlogged) { name == unlogged }
+    }
+
+    invariant every run in timeline.runs {
+      every other in entries {
+        if run.start < other.end and other.start < run.end {
+          unicode.name_key(timeline.names[run.maneuver]) == unicode.name_key(other.name)
+        }
+      }
+    }
+
+    invariant every run in timeline.runs {
+      timeline.names[run.maneuver] == unlogged or is_logged(run.start, run.end, entries)
+    }
+
     if entry.end <= start or entry.start >= end { continue }
     if covered < entry.start { timeline.extend(covered, entry.start, unlogged, edit known) }
     covered = min(entry.end, end)
@@ -61,10 +140,24 @@ pub fn parse(text: Str, log_clock: Clock, start: Time, end: Time) -> Timeline {
   timeline
 }
 
+spec fn are_in_order(entries: [Entry]) -> Bool {
+  every j in 0..entries.size {
+    every i in 0..j { entries[i].end <= entries[j].start }
+  }
+}
+
+// Whether each moment from `start` to `end` is in some entry.
+spec fn is_logged(start: Int, end: Int, entries: [Entry]) -> Bool {
+  every moment in start..end {
+    any entry in entries { entry.start <= moment < entry.end }
+  }
+}
+
 // `known` finds a maneuver by its name's key, so that "Pumping" and "pumping" are the same one.
 fn Timeline.extend(edit self, start: Time, end: Time, name: Str, edit known: Map<Text, Maneuver>) {
   require start < end
   require @runs.is_empty() or @runs[@runs.size - 1].end == start
+  proved require every _, maneuver in known { maneuver < @names.size }
 
   key = unicode.name_key(name)
   maneuver = known.get_or_insert(key, @names.size)
@@ -82,6 +175,8 @@ fn Timeline.extend(edit self, start: Time, end: Time, name: Str, edit known: Map
 
 // Returns the log's entries in order of time.
 fn parse_entries(text: Str, log_clock: Clock) -> List<Entry> {
+  claim if succeeds { are_in_order(result) }
+
   var entries = List<Entry>()
   sheet.each_row(text, ["start", "end", "maneuver"], (line, cells) => {
     start = log_clock.read_cell(cells[0], line)

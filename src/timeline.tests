@@ -42,3 +42,32 @@ test "a log that makes no sense is refused" {
   expect timeline_of("5,6, \n") fails Invalid { line: 2, message: "the maneuver has no name" }
   expect timeline_of("2027-01-08T06:00:00,2027-01-08T07:00:00,A\n") fails Invalid { line: 2, .. }
 }
+
+type Tenth = Int where -2 <= it <= 11
+type Length = Int where 1 <= it <= 3
+type Name = pump | generate | idle
+type Rows = List<(Tenth, Length, Name, Bool)> where it.size <= 5
+
+// Each row is when it starts and how long it lasts, in tenths of the record, then its name, and
+// whether that's in capitals.
+test "a log in any order is refused if it overlaps, and otherwise followed" (rows: Rows) {
+  var text = "", logged = Map<Int, Name>(), overlaps = false
+  for (start, length, name, is_upper) in rows {
+    written = if is_upper { name.name.upper_ascii() } else { "{name}" }
+    text.add("{start * 10},{(start + length) * 10},{written}\n")
+    for tenth in start..start + length {
+      if logged.put(tenth, name) is not none { overlaps = true }
+    }
+  }
+
+  if overlaps {
+    expect timeline_of(text) fails Invalid { .. }
+    return
+  }
+
+  timeline = timeline_of(text)
+  for tenth in 0..10 {
+    found = timeline.names_between(tenth * 10, tenth * 10 + 10).map(name => name.lower_ascii())
+    expect found == [logged.get(tenth)?.name else "(not logged)"]
+  }
+}
