@@ -1,9 +1,12 @@
 // Puts the three inputs together: each cycle's stress, its damage and the maneuvers that it spans.
+part proofs/assessment
+
 import ./clock { Time }
 import ./curve { Curve }
-import ./rainflow { Kind }
+import ./rainflow { Count, Kind }
 import ./record { Record }
 import ./timeline { Maneuver, Timeline }
+import ./turning { Point }
 
 // The modulus is in GPa. Stresses are in MPa, here and everywhere else.
 pub data Method { curve: Curve, modulus: F64, ultimate: F64? = none, gate: F64 = 0.0 }
@@ -36,17 +39,71 @@ pub data Assessment {
 pub type Unassessable = mean_reaches_ultimate(Time) | damage_overflows
 
 pub fn assess(take record: Record, take timeline: Timeline, take method: Method) -> Assessment {
+  spec whole = rainflow.count_record((old record).samples)
+  spec points = whole.points
+
+  // A turning point that's retained is in one full cycle or in two half cycles, or in one half
+  // cycle if it's an end of the record. Only the points of a full cycle under the gate aren't
+  // retained.
+  claim if succeeds {
+    every at, point in points {
+      result.cycles.sum(cycle => halves_at(cycle, point))
+        == if is_dropped(at, whole, method) { 0 } else { rainflow.neighbors(at, points.size) }
+    }
+  }
+
+  // The numbers of points that are reported are those.
+  claim if succeeds {
+    result.gated_points == range_list(0, points.size).count(at => is_dropped(at, whole, method))
+      and result.retained_points + result.gated_points == points.size
+  }
+
+  // A full cycle accounts for two retained points, and a chain of n half cycles for n + 1.
+  claim if succeeds and points.size > 0 {
+    result.retained_points == result.cycles.sum(cycle => cycle.kind.halves) + 1
+  }
+
+  // Each cycle is one that was counted and isn't under the gate, with its times and its stresses.
+  claim if succeeds {
+    every cycle in result.cycles {
+      any counted in whole.cycles {
+        not is_noise(counted, points, method) and describes(cycle, counted, points, method)
+      }
+    }
+  }
+
+  claim if succeeds {
+    every i in 1..result.cycles.size { result.cycles[i - 1].start <= result.cycles[i].start }
+  }
+
   count = rainflow.count_record(record.samples)
-  var cycles = List<Cycle>(), gated_points = 0
-  for counted in count.cycles {
+  cycles = retained_cycles(count, timeline, method)
+  damage = cycles.sum(cycle => cycle.damage)
+  if not damage.is_finite() { fail Unassessable.damage_overflows }
+
+  gated_points = 2 * (count.cycles.size - cycles.size)
+  retained_points = count.points.size - gated_points
+  proof points_add_up(count, method)
+  Assessment { record, timeline, method, cycles, retained_points, gated_points, damage }
+}
+
+fn retained_cycles(count: Count, timeline: Timeline, method: Method) -> List<Cycle> {
+  spec points = count.points
+  proved require is_sound(count)
+  claim if succeeds { are_retained(result, count.cycles, points, method) }
+  claim if succeeds {
+    every i in 1..result.size { result[i - 1].start <= result[i].start }
+  }
+
+  var cycles = List<Cycle>()
+  for at, counted in count.cycles {
+    invariant are_retained(cycles, count.cycles[..at], points, method)
+
     (first, second) = (count.points[counted.from], count.points[counted.to])
     range = method.stress((second.strain - first.strain).abs())
 
     // Gating whole cycles, after the count, leaves every other cycle just as it was.
-    if counted.kind == :full and range < method.gate {
-      gated_points += 2
-      continue
-    }
+    if counted.kind == :full and range < method.gate { continue }
 
     mean = method.stress(first.strain + second.strain) / 2.0
     equivalent_range =
@@ -66,11 +123,36 @@ pub fn assess(take record: Record, take timeline: Timeline, take method: Method)
   }
 
   cycles.sort_by_int(cycle => cycle.start)
-  damage = cycles.sum(cycle => cycle.damage)
-  if not damage.is_finite() { fail Unassessable.damage_overflows }
+  cycles
+}
 
-  retained_points = count.points.size - gated_points
-  Assessment { record, timeline, method, cycles, retained_points, gated_points, damage }
+spec fn halves_at(cycle: Cycle, point: Point) -> Int {
+  if cycle.start == point.left or cycle.end == point.reached { cycle.kind.halves } else { 0 }
+}
+
+// Whether it's a full cycle under the gate.
+spec fn is_noise(counted: rainflow.Cycle, points: [Point], method: Method) -> Bool {
+  counted.kind == :full
+    and counted.from < counted.to < points.size
+    and method.stress((points[counted.to].strain - points[counted.from].strain).abs()) < method.gate
+}
+
+spec fn is_dropped(at: Int, count: Count, method: Method) -> Bool {
+  any counted in count.cycles {
+    is_noise(counted, count.points, method) and (counted.from == at or counted.to == at)
+  }
+}
+
+spec fn describes(cycle: Cycle, counted: rainflow.Cycle, points: [Point], method: Method) -> Bool {
+  if not (counted.from < counted.to < points.size) { return false }
+  (first, second) = (points[counted.from], points[counted.to])
+  (cycle.kind, cycle.start, cycle.end) == (counted.kind, first.left, second.reached)
+    and identical(
+      (cycle.from, cycle.to),
+      (method.stress(first.strain), method.stress(second.strain)),
+    )
+    and identical(cycle.range, method.stress((second.strain - first.strain).abs()))
+    and identical(cycle.mean, method.stress(first.strain + second.strain) / 2.0)
 }
 
 // Hooke's law, for a strain in the record's units. A microstrain at 1 GPa is 0.001 MPa.

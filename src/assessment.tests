@@ -56,3 +56,10 @@ test "the gate drops only the smaller full cycles, and their points" (
   expect gated.retained_points == gated.cycles.sum(cycle => cycle.kind.halves) + 1
   expect gated.retained_points + gated.gated_points == whole.retained_points
 }
+
+test "a cycle of exactly the gate's range is kept, and a half cycle always is" {
+  (gate, retained) = each((30.0, 4), (30.5, 2), (1000.0, 2))
+  assessed = assess_with(Method { ..cubic_method(), gate }, [0, 50, 20, 90])
+  expect (assessed.retained_points, assessed.gated_points) == (retained, 4 - retained)
+  expect assessed.cycles.size == retained / 2
+}

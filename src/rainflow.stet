@@ -170,12 +170,12 @@ spec fn spans_all(cycle: Cycle, strains: [Strain], last: Int) -> Bool {
   }
 }
 
-spec fn halves_at(cycle: Cycle, point: Int) -> Int {
+pub spec fn halves_at(cycle: Cycle, point: Int) -> Int {
   if point == cycle.from or point == cycle.to { cycle.kind.halves } else { 0 }
 }
 
 // How many points are next to this one, in a list of `size` points.
-spec fn neighbors(point: Int, size: Int) -> Int {
+pub spec fn neighbors(point: Int, size: Int) -> Int {
   (if 0 < point < size { 1 } else { 0 }) + (if point < size - 1 { 1 } else { 0 })
 }
 

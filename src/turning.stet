@@ -54,6 +54,13 @@ spec fn moves_between(from: Point, to: Point, samples: [Sample]) -> Bool {
   }
 }
 
+pub spec fn are_in_order(found: [Point]) -> Bool {
+  (every point in found { point.reached <= point.left })
+    and (every j in 0..found.size {
+      every i in 0..j { found[i].left < found[j].reached }
+    })
+}
+
 spec fn is_spanned(strain: Int, found: [Point]) -> Bool {
   (any point in found { point.strain <= strain })
     and (any point in found { strain <= point.strain })
@@ -83,6 +90,8 @@ pub fn points(samples: [Sample]) -> List<Point> {
     result[0].reached == samples[0].time
       and result[result.size - 1].left == samples[samples.size - 1].time
   }
+
+  claim are_in_order(result)
 
   // Peaks and valleys take turns.
   claim every i in 1..result.size { result[i - 1].strain != result[i].strain }
