@@ -41,6 +41,7 @@ pub type Unassessable = mean_reaches_ultimate(Time) | damage_overflows
 pub fn assess(take record: Record, take timeline: Timeline, take method: Method) -> Assessment {
   spec whole = rainflow.count_record((old record).samples)
   spec points = whole.points
+  proved require timeline.covers(record.start(), record.end())
 
   // A turning point that's retained is in one full cycle or in two half cycles, or in one half
   // cycle if it's an end of the record. Only the points of a full cycle under the gate aren't
@@ -76,6 +77,17 @@ pub fn assess(take record: Record, take timeline: Timeline, take method: Method)
     every i in 1..result.cycles.size { result.cycles[i - 1].start <= result.cycles[i].start }
   }
 
+  // Each cycle is charged to at least one maneuver, and to just those that ran during it.
+  claim if succeeds {
+    every cycle in result.cycles { is_fairly_charged(cycle, result.timeline) }
+  }
+
+  claim if succeeds { result.timeline == old timeline }
+
+  claim if succeeds {
+    identical(result.damage, result.cycles.sum(cycle => cycle.damage))
+  }
+
   count = rainflow.count_record(record.samples)
   cycles = retained_cycles(count, timeline, method)
   damage = cycles.sum(cycle => cycle.damage)
@@ -90,6 +102,12 @@ pub fn assess(take record: Record, take timeline: Timeline, take method: Method)
 fn retained_cycles(count: Count, timeline: Timeline, method: Method) -> List<Cycle> {
   spec points = count.points
   proved require is_sound(count)
+  proved require points.size == 0
+    or timeline.covers(points[0].reached, points[points.size - 1].left)
+  claim if succeeds {
+    every cycle in result { is_fairly_charged(cycle, timeline) }
+  }
+
   claim if succeeds { are_retained(result, count.cycles, points, method) }
   claim if succeeds {
     every i in 1..result.size { result[i - 1].start <= result[i].start }
@@ -98,6 +116,7 @@ fn retained_cycles(count: Count, timeline: Timeline, method: Method) -> List<Cyc
   var cycles = List<Cycle>()
   for at, counted in count.cycles {
     invariant are_retained(cycles, count.cycles[..at], points, method)
+    invariant every cycle in cycles { is_fairly_charged(cycle, timeline) }
 
     (first, second) = (count.points[counted.from], count.points[counted.to])
     range = method.stress((second.strain - first.strain).abs())
@@ -153,6 +172,45 @@ spec fn describes(cycle: Cycle, counted: rainflow.Cycle, points: [Point], method
     )
     and identical(cycle.range, method.stress((second.strain - first.strain).abs()))
     and identical(cycle.mean, method.stress(first.strain + second.strain) / 2.0)
+}
+
+spec fn is_fairly_charged(cycle: Cycle, timeline: Timeline) -> Bool {
+  cycle.start < cycle.end
+    and cycle.maneuvers.size > 0
+    and (every i in 1..cycle.maneuvers.size { cycle.maneuvers[i - 1] < cycle.maneuvers[i] })
+    and (every maneuver in cycle.maneuvers {
+      any run in timeline.runs {
+        run.maneuver == maneuver and run.start < cycle.end and cycle.start < run.end
+      }
+    })
+    and (every run in timeline.runs {
+      if run.start < cycle.end and cycle.start < run.end { cycle.maneuvers.has(run.maneuver) }
+    })
+}
+
+// A sample that's added along a steady rise or fall changes nothing about any cycle: not its times,
+// its maneuvers or its damage. So it can't move a cycle to another bar, or make it shared.
+pub proof fn steady_sample_changes_no_cycle(
+  plain: Record,
+  padded: Record,
+  at: Int,
+  timeline: Timeline,
+  method: Method,
+) {
+  require 0 < at < plain.samples.size and padded.samples.size == plain.samples.size + 1
+  require padded.samples == plain.samples[..at] + [padded.samples[at]] + plain.samples[at..]
+  require turning.is_steady(plain.samples[at - 1], padded.samples[at], plain.samples[at])
+  require timeline.covers(plain.start(), plain.end())
+
+  claim if assess(plain, timeline, method) returns before {
+    assess(padded, timeline, method) returns after
+      and identical(after.cycles, before.cycles)
+      and identical(after.damage, before.damage)
+      and (after.retained_points, after.gated_points)
+        == (before.retained_points, before.gated_points)
+  }
+
+  rainflow.steady_sample_changes_no_count(plain.samples, padded.samples, at)
 }
 
 // Hooke's law, for a strain in the record's units. A microstrain at 1 GPa is 0.001 MPa.

@@ -63,3 +63,22 @@ test "a cycle of exactly the gate's range is kept, and a half cycle always is" {
   expect (assessed.retained_points, assessed.gated_points) == (retained, 4 - retained)
   expect assessed.cycles.size == retained / 2
 }
+
+// The record has a sample every 20 seconds, and the log changes every 7.
+test "filling in a record along straight lines changes no cycle" (rest: List<Small>) {
+  stresses = [0, 1] + rest.map(stress => Int(stress))
+  var plain = "time,microstrain\n0,0\n", padded = copy plain, log = "start,end,maneuver\n"
+  for i in 1..stresses.size {
+    plain.add("{20 * i},{4 * stresses[i]}\n")
+    for quarter in 1..=4 {
+      padded.add(
+        "{20 * (i - 1) + 5 * quarter},{(4 - quarter) * stresses[i - 1] + quarter * stresses[i]}\n"
+      )
+    }
+  }
+
+  for i in 0..3 * stresses.size { log.add("{7 * i},{7 * i + 7},M{i % 4}\n") }
+  runs = timeline.parse(log, :seconds, 0, record.parse(plain).end())
+  expect assess(record.parse(padded), runs, cubic_method()).cycles
+    == assess(record.parse(plain), runs, cubic_method()).cycles
+}
