@@ -14,6 +14,23 @@ data Cell { column: Int, row: Int, total: Total }
 data Matrix { means: Axis, ranges: Axis, cells: List<Cell> }
 
 fn matrix_of(cycles: [Cycle]) -> Matrix {
+  // Each cycle is in just one cell, which is the one at its mean and its range.
+  claim every cycle in cycles {
+    result.cells.count(
+      cell => (cell.column, cell.row) == place_of(cycle, result.means, result.ranges)
+    ) == 1
+  }
+
+  // A cell's total is of those cycles, each once, and of no others.
+  claim every cell in result.cells {
+    tally.is_total_of(
+      cell.total,
+      cycles.filter(
+        cycle => place_of(cycle, result.means, result.ranges) == (cell.column, cell.row)
+      ),
+    )
+  }
+
   // A record that never moves has no cycles, and gets an empty map around zero.
   all_means = cycles.map(cycle => cycle.mean)
   (low, high) = (all_means.min() else 0.0, all_means.max() else 0.0)
@@ -24,13 +41,42 @@ fn matrix_of(cycles: [Cycle]) -> Matrix {
   means = axis.covering(low - padding, high + padding, most_bins)
   ranges = axis.covering(0.0, largest, most_bins)
 
-  places = cycles.map(cycle => (means.step_of(cycle.mean), ranges.step_of(cycle.range)))
+  places = cycles.map(cycle => place_of(cycle, means, ranges))
+  groups = tally.group(places)
   var cells = List<Cell>()
-  for (column, row), members in tally.group(places) {
+  for (column, row), members in groups {
+    invariant every place in places {
+      cells.count(cell => (cell.column, cell.row) == place) == if _rest.has(place) { 0 } else { 1 }
+    }
+
+    invariant every cell in cells {
+      tally.is_total_of(
+        cell.total,
+        cycles.filter(cycle => place_of(cycle, means, ranges) == (cell.column, cell.row)),
+      )
+    }
+
+    prove identical(
+      members.map(at => cycles[at]),
+      cycles.filter(cycle => place_of(cycle, means, ranges) == (column, row)),
+    ) by {
+      prove every n in 0..=places.size {
+        identical(
+          range_list(0, n).filter(at => places[at] == (column, row)).map(at => cycles[at]),
+          cycles[..n].filter(cycle => place_of(cycle, means, ranges) == (column, row)),
+        )
+      }
+    }
+
     cells.push(Cell { column, row, total: tally.total_of(cycles, members) })
   }
 
   Matrix { means, ranges, cells }
+}
+
+// The column and the row that a cycle belongs in.
+fn place_of(cycle: Cycle, means: Axis, ranges: Axis) -> (Int, Int) {
+  (means.step_of(cycle.mean), ranges.step_of(cycle.range))
 }
 
 pub fn panel(assessed: Assessment, width: F64) -> Panel {

@@ -1,13 +1,10 @@
-import ./fixtures { assess_plain, is_close }
+import ./fixtures { assess_plain, cubic_method, is_close }
+import ./record
+import ./timeline
 
 type Stress = Int where -300 <= it <= 300
 
-test "each cell has the cycles within its edges, and the cells add up to the total" (
-  rest: List<Stress>,
-) {
-  var stresses: List<Int> = [0, 0]
-  stresses.extend(rest.map(stress => Int(stress)))
-  assessed = assess_plain(stresses)
+fn expect_right_cells(assessed: Assessment) {
   Matrix { means, ranges, cells } = matrix_of(assessed.cycles)
   for cell in cells {
     expect means.first <= cell.column < means.last and ranges.first <= cell.row < ranges.last
@@ -21,6 +18,26 @@ test "each cell has the cycles within its edges, and the cells add up to the tot
   }
 
   expect is_close(cells.sum(cell => cell.total.damage), assessed.damage)
+}
+
+test "each cell has the cycles within its edges, and the cells add up to the total" (
+  rest: List<Stress>,
+) {
+  var stresses: List<Int> = [0, 0]
+  stresses.extend(rest.map(stress => Int(stress)))
+  expect_right_cells(assess_plain(stresses))
+}
+
+test "so do the cells of the smallest swings, about the largest means" (rest: List<Stress>) {
+  (level, modulus) = (each(0, -999_999, 999_999), each(0.001, 206.8, 2000.0))
+  var text = "time,microstrain\n-2,{level}\n-1,{level}\n"
+  for second, millionths in rest { text.add("{second},{F64(level) + F64(millionths) / 1e6}\n") }
+  strains = record.parse(text)
+  log = timeline.parse("start,end,maneuver\n", :seconds, strains.start(), strains.end())
+  expect_right_cells(assessment.assess(strains, log, assessment.Method {
+    ..cubic_method(),
+    modulus,
+  }))
 }
 
 test "a cell is weighted by its damage, and not by its count" {

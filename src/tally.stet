@@ -1,4 +1,6 @@
 // Adds up damage by maneuver. A shared cycle is in one account, for the set of maneuvers it spans.
+part proofs/tally
+
 import ./assessment { Cycle }
 import ./timeline { Maneuver }
 
@@ -9,8 +11,41 @@ pub fn Account.is_shared(self) -> Bool { @maneuvers.size > 1 }
 
 // The most damaging account comes first.
 pub fn accounts(cycles: [Cycle]) -> List<Account> {
+  // Each cycle has just one account, which is the one for its own set of maneuvers.
+  claim every cycle in cycles {
+    result.count(account => account.maneuvers == cycle.maneuvers) == 1
+  }
+
+  // An account's total is of those cycles, each once, and of no others.
+  claim every account in result {
+    is_total_of(account.total, cycles.filter(cycle => cycle.maneuvers == account.maneuvers))
+  }
+
+  keys = cycles.map(cycle => cycle.maneuvers)
+  groups = group(keys)
   var found = List<Account>()
-  for maneuvers, members in group(cycles.map(cycle => cycle.maneuvers)) {
+  for maneuvers, members in groups {
+    invariant every cycle in cycles {
+      found.count(account => account.maneuvers == cycle.maneuvers)
+        == if _rest.has(cycle.maneuvers) { 0 } else { 1 }
+    }
+
+    invariant every account in found {
+      is_total_of(account.total, cycles.filter(cycle => cycle.maneuvers == account.maneuvers))
+    }
+
+    prove identical(
+      members.map(at => cycles[at]),
+      cycles.filter(cycle => cycle.maneuvers == maneuvers),
+    ) by {
+      prove every n in 0..=keys.size {
+        identical(
+          range_list(0, n).filter(at => keys[at] == maneuvers).map(at => cycles[at]),
+          cycles[..n].filter(cycle => cycle.maneuvers == maneuvers),
+        )
+      }
+    }
+
     found.push(Account { maneuvers, total: total_of(cycles, members) })
   }
 
@@ -29,6 +64,11 @@ pub fn group<K: Key + Copy>(keys: [K]) -> Map<K, List<Size>> {
     every member in members { member < keys.size and keys[member] == key }
   }
 
+  // No group is empty, and each is in order, which fixes how its floats are added up.
+  claim every key, members in result {
+    members.size > 0 and members == range_list(0, keys.size).filter(at => keys[at] == key)
+  }
+
   var groups = Map<K, List<Size>>()
   for next, key in keys {
     invariant every at in 0..next {
@@ -39,13 +79,28 @@ pub fn group<K: Key + Copy>(keys: [K]) -> Map<K, List<Size>> {
       every member in members { member < next and keys[member] == other }
     }
 
+    invariant every other, members in groups {
+      members.size > 0 and members == range_list(0, next).filter(at => keys[at] == other)
+    }
+
     groups.get_or_insert(key, []).push(next)
   }
 
   groups
 }
 
+// Whether there are some cycles, and this is what they add up to.
+pub spec fn is_total_of(total: Total, cycles: [Cycle]) -> Bool {
+  cycles.size > 0
+    and identical(total.cycles, cycles.sum(cycle => cycle.kind.cycles()))
+    and identical(total.damage, cycles.sum(cycle => cycle.damage))
+}
+
 pub fn total_of(cycles: [Cycle], members: [Size]) -> Total {
+  proved require members.size > 0 and every at in members { at < cycles.size }
+  claim is_total_of(result, members.map(at => cycles[at]))
+
+  proof members_add_up(cycles, members)
   Total {
     cycles: members.sum(at => cycles[at].kind.cycles()),
     damage: members.sum(at => cycles[at].damage),
