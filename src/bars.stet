@@ -1,6 +1,6 @@
 // Damage by maneuver. Shared cycles have their own bars, with a dot for each maneuver they span.
 import markup
-import ./assessment { Assessment }
+import ./assessment { Assessment, Cycle }
 import ./svg { Box, Panel }
 import ./tally { Account }
 import ./timeline { Maneuver, Timeline }
@@ -12,9 +12,29 @@ table Section | title: Str                 | most_bars: Int {
   shared      | "Shared between maneuvers" | 7
 }
 
-data Bar { label: Text, tip: Text, maneuvers: List<Maneuver>, damage: F64 }
+type Bar {
+  label: Text,
+  tip: Text,
+  maneuvers: List<Maneuver>,
+  damage: F64,
+  accounts: ProofOnly<List<Account>>,
+}
+  // A bar shows one account as it is, or else the sum of several, which it blames on no maneuver.
+  claim if @accounts.size == 1 {
+    @maneuvers == @accounts[0].maneuvers and identical(@damage, @accounts[0].total.damage)
+  } else {
+    @maneuvers.is_empty() and identical(@damage, @accounts.sum(account => account.total.damage))
+  }
 
 fn bars_of(section: Section, accounts: [Account], log: Timeline) -> List<Bar> {
+  // The bars hold the section's accounts, each once, and no others.
+  spec wanted = accounts.filter(account => (account.maneuvers.size > 1) == (section == :shared))
+  claim identical(accounts_in(result), wanted)
+
+  // Accounts share a bar only if there's no room for them, and then it's the last.
+  claim result.size == min(wanted.size, section.most_bars)
+  claim every at in 0..result.size - 1 { result[at].accounts.size == 1 }
+
   chosen = accounts.filter(account => account.is_shared() == (section == :shared))
   alone = if chosen.size > section.most_bars { section.most_bars - 1 } else { chosen.size }
   var bars = chosen[..alone].map(account => bar_of(account, log))
@@ -26,6 +46,7 @@ fn bars_of(section: Section, accounts: [Account], log: Timeline) -> List<Bar> {
       tip: label,
       maneuvers: [],
       damage: rest.sum(account => account.total.damage),
+      accounts: proof_only(rest),
     })
   }
 
@@ -39,6 +60,24 @@ fn bar_of(account: Account, log: Timeline) -> Bar {
     tip: "{owner}. Cycles: {wording.cycle_count(account.total.cycles)}.",
     maneuvers: account.maneuvers,
     damage: account.total.damage,
+    accounts: proof_only([account]),
+  }
+}
+
+spec fn accounts_in(bars: [Bar]) -> [Account] { bars.flat_map(bar => bar.accounts) }
+
+fn sections_of(accounts: [Account], log: Timeline) -> List<(Section, List<Bar>)> {
+  Section.all.map(section => (section, bars_of(section, accounts, log)))
+}
+
+// Of all the bars in all the sections, just one holds a cycle's account, and it holds it once.
+pub proof fn each_cycle_is_in_one_bar(cycles: [Cycle], log: Timeline) {
+  claim if tally.accounts(cycles) returns accounts and sections_of(accounts, log) returns sections {
+    every cycle in cycles {
+      sections.sum(
+        ((_, bars)) => accounts_in(bars).count(account => account.maneuvers == cycle.maneuvers)
+      ) == 1
+    }
   }
 }
 
@@ -49,7 +88,7 @@ const share_width = 50.0
 const shared_color = svg.hex(0x52606d)
 
 pub fn panel(assessed: Assessment, accounts: [Account], width: F64) -> Panel {
-  sections = Section.all.map(section => (section, bars_of(section, accounts, assessed.timeline)))
+  sections = sections_of(accounts, assessed.timeline)
   longest = sections.flat_map(((_, bars)) => bars.map(bar => bar.damage)).max() else 0.0
   var shapes: List<Html> = [
     svg.text(0.0, 14.0, "Damage by maneuver", :heading),

@@ -1,5 +1,6 @@
 import random
-import ./fixtures { assess_plain, is_close }
+import ./curve
+import ./fixtures { assess_plain, assess_with, cubic_curve, is_close }
 
 test "a shared cycle has its own bar, to the same scale" {
   assessed = assess_plain([0, 150, 50, 200], "0,2,Start\n2,3,Run\n")
@@ -37,4 +38,28 @@ test "the bars add up to the total, even when there are too many to draw" {
   shared = bars_of(:shared, accounts, assessed.timeline)
   expect own.size == min(kinds, 16) and shared.size <= 7
   expect is_close((own + shared).sum(bar => bar.damage), assessed.damage)
+}
+
+test "the smallest accounts are drawn as one bar, with their share and no dots" {
+  accounts = List.filled_by(20, at => Account {
+    maneuvers: [at],
+    total: tally.Total { cycles: 1.0, damage: 5.0 },
+  })
+
+  log = List.filled_by(20, at => "{at},{at + 1},M{at}\n").join("")
+  assessed = Assessment { ..assess_plain(List.filled(21, 0), log), damage: 100.0 }
+  drawn = Html.join(panel(assessed, accounts, 542.0).shapes)
+  expect drawn.text().count(">5.0%<") == 15 and drawn.text().count("<circle") == 15
+  for words in ["Within one maneuver: 100.0%", ">M14<", ">5 others<", ">25.0%<"] {
+    expect drawn.text().contains(words)
+  }
+}
+
+test "a maneuver whose cycles are harmless has an empty bar, and isn't blamed" {
+  method = assessment.Method { curve: curve.parse("{cubic_curve}10,inf\n"), modulus: 1000.0 }
+  assessed = assess_with(method, [0, 9], "0,1,Idle\n")
+  accounts = tally.accounts(assessed.cycles)
+  drawn = Html.join(panel(assessed, accounts, 542.0).shapes)
+  expect drawn.text().contains(`width="0" height="15"`) and drawn.text().contains(">0%<")
+  expect verdict(assessed, accounts) == ""
 }
