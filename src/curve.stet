@@ -70,5 +70,8 @@ pub fn Curve.damage(self, range: F64) -> F64 {
   above = @points.partition_point(point => point.range <= range).clamp(1, @points.size - 1)
   (lower, higher) = (@points[above - 1], @points[above])
   slope = (lower.cycles.ln() - higher.cycles.ln()) / (higher.range.ln() - lower.range.ln())
-  (slope * (range.ln() - lower.range.ln()) - lower.cycles.ln()).exp()
+  log_damage = slope * (range.ln() - lower.range.ln()) - lower.cycles.ln()
+
+  // Rounding could take a range that's just under a point above the damage of one just over it.
+  (if range < higher.range { min(log_damage, -higher.cycles.ln()) } else { log_damage }).exp()
 }
