@@ -221,6 +221,30 @@ pub fn Method.stress(self, strain: Int) -> F64 {
 // The range about a mean of zero that does the same damage, by Goodman's rule. Compression earns no
 // credit. It's none if the mean alone would break the part.
 fn Method.equivalent_range(self, range: F64, mean: F64) -> F64? {
+  claim (result is none) == (@ultimate is some(ultimate) and mean >= ultimate)
+
   ultimate = @ultimate else return range
   if mean >= ultimate { none } else { range / (1.0 - max(mean, 0.0) / ultimate) }
+}
+
+// Goodman's rule never makes a swing smaller, or puts it below a smaller one about the same mean.
+// This leaves out a mean within a millionth of the ultimate strength, where the prover can't rule
+// out dividing by zero.
+pub proof fn larger_swing_stays_larger(method: Method, smaller: F64, larger: F64, mean: F64) {
+  require 0.0 < smaller <= larger <= 1e7
+  require method.ultimate is some(ultimate)
+    and 1.0 <= ultimate <= 1e7
+    and -1e7 <= mean <= 0.999999 * ultimate
+
+  claim method.equivalent_range(smaller, mean) is some(low)
+    and method.equivalent_range(larger, mean) is some(high)
+    and smaller <= low <= high
+
+  if method.ultimate is some(strength) {
+    spec margin = 1.0 - max(mean, 0.0) / strength
+    prove 1e-7 <= margin <= 1.0
+    prove mean < strength
+    prove smaller <= smaller / margin
+    prove smaller / margin <= larger / margin
+  }
 }

@@ -37,6 +37,46 @@ test "Goodman's rule makes tension worse, and gives compression no credit" {
   expect assess_with(method, [350, 450]) fails Unassessable.mean_reaches_ultimate(0)
 }
 
+type Stress = Int where -400 <= it <= 400
+type Amplitude = Int where 1 <= it <= 300
+type Strength = Int where 1 <= it <= 800
+
+fn swing_damage(method: Method, mean: Int, amplitude: Int) -> F64 {
+  assess_with(method, [mean - amplitude, mean + amplitude]).damage
+}
+
+test "a larger swing or a higher mean never does less damage, with Goodman's rule or without" (
+  mean: Stress,
+  amplitude: Amplitude,
+  more: Amplitude,
+  ultimate: Strength?,
+) {
+  rows = each(
+    "10,1e9\n1000,1e3\n",
+    "400,4.3e4\n82,5e6\n45,1e8\n15,inf\n",
+    "60,1e7\n60,inf\n90,9e6\n180,1e3\n",
+  )
+  plain = Method { curve: curve.parse("range_mpa,cycles\n{rows}"), modulus: 1000.0 }
+  method = Method { ..plain, ultimate: ultimate.map(strength => F64(strength)) }
+  if ultimate is some(strength) and mean >= strength {
+    expect swing_damage(method, mean, amplitude) fails Unassessable.mean_reaches_ultimate(0)
+    return
+  }
+
+  damage = swing_damage(method, mean, amplitude)
+  expect damage <= swing_damage(method, mean, amplitude + more)
+  expect swing_damage(method, mean - more, amplitude) <= damage
+  expect swing_damage(plain, mean, amplitude) <= damage
+}
+
+test "the fatigue limit applies to the corrected range, and the measured one is shown" {
+  limited = curve.parse("range_mpa,cycles\n100,1e6\n1000,1e3\n100,inf\n")
+  method = Method { curve: limited, modulus: 1000.0, ultimate: 400.0 }
+  expect assess_with(method, [-25, 25]).damage == 0.0
+  [cycle] = assess_with(method, [175, 225]).cycles else panic("there's one cycle")
+  expect (cycle.range, cycle.equivalent_range) == (50.0, 100.0) and is_close(cycle.damage, 0.5e-6)
+}
+
 test "damage that's too large for a number is refused" {
   steep = curve.parse("range_mpa,cycles\n1,1e300\n2,1\n")
   expect assess_with(Method { curve: steep, modulus: 1000.0 }, [
