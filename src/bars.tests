@@ -63,3 +63,10 @@ test "a maneuver whose cycles are harmless has an empty bar, and isn't blamed" {
   expect drawn.text().contains(`width="0" height="15"`) and drawn.text().contains(">0%<")
   expect verdict(assessed, accounts) == ""
 }
+
+test "a bar's dots are in the colors of its own maneuvers" {
+  log = assess_plain([0, 1, 2, 3], "0,1,Idle\n1,2,Start\n2,3,Run\n").timeline
+  drawn = Html.join(dots(log, [1, 2]))
+  expect [0, 1, 2].map(maneuver => drawn.text().count("{svg.maneuver_color(log, maneuver)}"))
+    == [0, 1, 1]
+}

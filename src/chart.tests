@@ -1,4 +1,4 @@
-import ./fixtures { assess_plain }
+import ./fixtures { assess_busy, assess_plain }
 
 type Microstrain = Int where -1_000_000 <= it <= 1_000_000
 
@@ -20,4 +20,38 @@ test "any record can be drawn" (first: Microstrain, rest: List<Microstrain>) {
   stresses.extend(rest.map(stress => Int(stress)))
   drawn = draw(assess_plain(stresses, "0,1.5,Start\n3,9,Run\n"), 5)
   expect not drawn.contains("NaN") and not drawn.contains("width=\"-")
+}
+
+// The numbers in each tip that starts with one of these words.
+fn numbers_in_tips(drawn: Str, first_words: [Str]) -> List<List<F64>> {
+  tips = drawn.split_text("<title>").map(piece => piece.cut('<').0)
+  tips
+    .filter(tip => tip.contains("Cycles: ") and first_words.any(word => tip.starts_with(word)))
+    .map(tip => tip.words().filter_map(word => word.trim_suffix(".").to_float()))
+}
+
+test "the cells that are drawn have every cycle once, at its measured range" {
+  assessed = assess_busy(each(0..3), 3)
+  var total = 0.0
+  for numbers in numbers_in_tips(draw(assessed, 5), ["Range"]) {
+    [low_range, high_range, low_mean, high_mean, cycles] =
+      numbers else panic("a cell has five numbers")
+    inside = assessed.cycles.filter(
+      cycle => low_range <= cycle.range < high_range and low_mean <= cycle.mean < high_mean
+    )
+    expect cycles == inside.sum(cycle => cycle.kind.cycles())
+    total += cycles
+  }
+
+  expect total == assessed.cycles.sum(cycle => cycle.kind.cycles())
+}
+
+test "the bars that are drawn have every cycle once" {
+  assessed = assess_busy(each(0..3), 3)
+  drawn = draw(assessed, 5)
+  for (first_word, is_shared) in [("M", false), ("Shared", true)] {
+    charged = assessed.cycles.filter(cycle => (cycle.maneuvers.size > 1) == is_shared)
+    expect numbers_in_tips(drawn, [first_word]).sum(numbers => numbers[0])
+      == charged.sum(cycle => cycle.kind.cycles())
+  }
 }

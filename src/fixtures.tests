@@ -1,4 +1,5 @@
 // Small assessments, for the tests of several modules.
+import random
 import ./assessment { Assessment, Method }
 import ./curve
 import ./record
@@ -25,6 +26,20 @@ pub fn assess_with(method: Method, stresses: [Int], log_rows: Str = "") -> Asses
 
 pub fn assess_plain(stresses: [Int], log_rows: Str = "") -> Assessment {
   assess_with(cubic_method(), stresses, log_rows)
+}
+
+// Ten minutes of noise under Goodman's rule, in which the log goes round `maneuvers` names. Some of
+// the cycles are harmless, and with three names or more, some span at least three.
+pub fn assess_busy(seed: Int, maneuvers: Int) -> Assessment {
+  var rng = random.new(seed), log = ""
+  for run in 0..120 { log.add("{run * 5},{run * 5 + 5},M{run % maneuvers}\n") }
+  method = Method {
+    ..cubic_method(),
+    curve: curve.parse("range_mpa,cycles\n50,8e6\n1000,1e3\n50,inf\n"),
+    ultimate: 300.0,
+  }
+
+  assess_with(method, List.filled_by(601, _ => rng.below(300) - 100), log)
 }
 
 // Equal but for rounding.

@@ -59,3 +59,17 @@ test "counts are short enough for a cell" {
   expect [0.5, 99.5, 120.0, 9999.0, 9999.5, 2_400_000.0].map(n => short_count(n)).join(" ")
     == "0.5 99.5 120 9999 10k 2M"
 }
+
+test "a cell is drawn between its grid lines, and in gray if it's harmless" {
+  matrix = Matrix {
+    means: axis.covering(0.0, 30.0, 4),
+    ranges: axis.covering(0.0, 30.0, 4),
+    cells: [],
+  }
+
+  (damage, fill) = each((0.0, harmless), (0.5, heat(0.5)))
+  cell = Cell { column: 1, row: 2, total: Total { cycles: 1.0, damage } }
+  drawn = matrix.draw_cell(cell, Box { x: 0.0, y: 0.0, width: 400.0, height: 200.0 }, 1.0)
+  expect drawn.text().contains("Range 20 to 30 MPa, mean 10 to 20 MPa.")
+  expect drawn.text().contains(`x="100.5" y="50.5" width="99" height="49" fill="` + "{fill}")
+}

@@ -1,4 +1,4 @@
-import ./fixtures { assess_plain, is_close }
+import ./fixtures { assess_busy, assess_plain, is_close }
 
 fn rows_of(assessed: Assessment) -> List<List<Text>> {
   var written = List<u8>()
@@ -20,4 +20,24 @@ test "each cycle has a row, in order of its start" {
 
 test "a spreadsheet won't run a maneuver's name" {
   expect rows_of(assess_plain([0, 1], "0,1,=1+1\n"))[1][9] == "'=1+1"
+}
+
+test "no cycle is left out, and each that spans several maneuvers is marked as shared" {
+  assessed = assess_busy(each(0..3), 5)
+  rows = rows_of(assessed)
+  expect rows.size == assessed.cycles.size + 1
+  expect assessed.cycles.any(cycle => cycle.damage == 0.0)
+  expect assessed.cycles.any(cycle => cycle.maneuvers.size > 2)
+  for at, cycle in assessed.cycles {
+    row = rows[at + 1]
+    expect row[2..8].filter_map(cell => cell.to_float())
+      == [cycle.kind.cycles(), cycle.from, cycle.to, cycle.range, cycle.mean, cycle.damage]
+
+    // The log moves on to the next name every 5 seconds.
+    (start, end) =
+      (row[0].to_int() else panic("it's a time"), row[1].to_int() else panic("it's a time"))
+    names = Set.of(List.filled_by(end - start, second => "M{(start + second) / 5 % 5}")).keys()
+    expect row[9] == names.sorted().join(" + ")
+    expect row[8] == if names.size == 1 { "no" } else { "yes" }
+  }
 }

@@ -1,4 +1,4 @@
-import ./fixtures { assess_plain }
+import ./fixtures { assess_busy, assess_plain }
 
 test "the summary lists each account, the worst first" {
   expect text(assess_plain([0, 150, 50, 200], "0,2,Start\n2,3,Run\n")) == """
@@ -11,4 +11,14 @@ test "the summary lists each account, the worst first" {
     20.0%    1e-6       1  Start
 
     """
+}
+
+test "the summary has every cycle, however many accounts there are" {
+  assessed = assess_busy(1, 40)
+  summary = text(assessed)
+  rows = summary.lines()[5..].map(line => line.words().list())
+  expect rows.size > 40
+  expect rows.sum(row => row[2].to_float() else panic("it's a count"))
+    == assessed.cycles.sum(cycle => cycle.kind.cycles())
+  for row in rows { expect (row[3] == "Shared:") == row.has("+") }
 }

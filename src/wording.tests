@@ -1,4 +1,5 @@
-import ./fixtures { assess_plain }
+import ./assessment { Method }
+import ./fixtures { assess_plain, assess_with, cubic_method }
 
 test "numbers have three significant digits" {
   numbers = [0.0, 1.0, -12.345, 999.6, 123456.0, 0.00012345, 1.2345e-7, 9.999e-7, 2.5e12]
@@ -28,4 +29,20 @@ test "gaps in the log and cycles beyond the curve get a warning" {
 test "a gap gets its warning, even if the log has an entry that's named like one" {
   expect warnings(assess_plain([0, 1, 0], "0,1,(Not Logged)\n"))
     == ["The log doesn't cover 2 s of the record."]
+}
+
+test "it's the corrected range that may be beyond the curve" {
+  method = Method { ..cubic_method(), ultimate: 800.0 }
+  expect warnings(assess_with(method, [0, 800], "0,1,Run\n"))
+    == ["The fatigue curve ends at 1000 MPa, and was extended for 1 larger cycle."]
+}
+
+test "the points that the gate dropped are told apart from those that were counted" {
+  expect counts(assess_with(Method { ..cubic_method(), gate: 40.0 }, [0, 50, 20, 60, 90, 0]))
+    == "6 samples give 3 turning points, in 0 full cycles and 2 half cycles. The 40 MPa gate dropped 2 other points."
+}
+
+test "a length of time has a unit to suit it" {
+  expect [119, 120, 7140, 7200, 86_400].map(seconds => duration(seconds * clock.second)).join(", ")
+    == "119 s, 2 min, 119 min, 2 h, 24 h"
 }

@@ -30,3 +30,10 @@ test "a close-up says how bad its cycle is, and whose" {
     expect drawn.text().contains(words)
   }
 }
+
+test "a close-up says how many maneuvers share its cycle" {
+  assessed = assess_plain([0, 10, 20, 30], "0,1,Start\n1,2,Load\n2,3,Run\n")
+  drawn = Html.join(panel(assessed, pick(assessed.cycles, 5), 1200.0).shapes)
+  expect drawn.text().contains("Shared by 3 maneuvers")
+    and drawn.text().contains("Shared: Start + Load + Run")
+}
