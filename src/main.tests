@@ -66,6 +66,9 @@ test "bad input is refused with its file and line, and nothing is saved" with sc
       == refusal(1, "log: there's no time column: the first row has to name time, microstrain")
     expect run_command("strain log curve --ultimate 100 -o out")
       == refusal(1, "the mean stress of the cycle at 1 reaches the ultimate strength")
+    write_file("steep", "range_mpa,cycles\n1,1e300\n2,1\n")
+    expect run_command("strain log steep -o out")
+      == refusal(1, "the damage is too large to work out: check the units of the inputs")
     expect read_file("out") is none
   })
 }
@@ -73,8 +76,16 @@ test "bad input is refused with its file and line, and nothing is saved" with sc
 test "a wrong command line, or a file that can't be used, has its own exit code" with scenarios {
   with_inputs(() => {
     expect run_command("strain log missing") == refusal(2, "missing: no such file or folder")
-    expect run_command("strain log curve -o ./log") == refusal(2, "--out would overwrite log")
-    expect read_file("log") == log_file
+    for (name, text) in [
+      ("strain", strain_file),
+      ("log", log_file),
+      ("curve", fixtures.cubic_curve),
+    ] {
+      expect run_command("strain log curve -o ./{name}")
+        == refusal(2, "--out would overwrite {name}")
+      expect read_file(name) == text
+    }
+
     expect run_command("strain log curve -o missing/out").exit_code == 3
     for option in [
       "--modulus 0", "--modulus 2e5", "--modulus nan", "--ultimate -1", "--gate -1", "--gate inf",

@@ -30,3 +30,34 @@ test "a file of the wrong shape is refused" {
   expect parse(each("", "time,strain\n0,1\n1,2\n")) fails Invalid { line: none, .. }
   expect parse("time,Time,microstrain\n0,0,1\n1,1,2\n") fails Invalid { line: none, .. }
 }
+
+type Gap = Int where 1 <= it <= 1_000_000_000
+type Millionths = Decimal(6)
+
+test "every row is read back exactly" (first: Strain, rest: List<(Gap, Strain)>) {
+  (on, start) = each(
+    (Clock.seconds, -5_000_000),
+    (Clock.seconds, 1_799_388_000_000_000),
+    (Clock.utc, 1_799_388_000_000_000),
+  )
+  var samples: List<Sample> = [
+    Sample { time: start, strain: first },
+    Sample { time: start + 1, strain: first },
+  ]
+  for (gap, strain) in rest {
+    samples.push(Sample { time: samples[samples.size - 1].time + gap, strain })
+  }
+
+  rows = samples.map(sample => "{on.format(sample.time)},{Millionths.units(sample.strain)}\n")
+  expect parse("time,microstrain\n{rows.join("")}").samples == samples
+}
+
+test "finer times and strains are rounded to the nearest" {
+  expect parse("time,microstrain\n-0.0000014,0.0000016\n0.0000016,-0.0000014\n").samples
+    == [Sample { time: -1, strain: 2 }, Sample { time: 2, strain: -1 }]
+}
+
+test "a row that isn't a sample is refused, and not skipped" {
+  row = each("1", ",", "  ", "#1,5", `""`, `1,"5`, "time,microstrain")
+  expect refusal("0,1\n{row}\n2,3\n").starts_with("3: ")
+}
