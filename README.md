@@ -38,13 +38,21 @@ It exits with 1 if an input makes no sense, 2 if the command line is wrong or a 
 Cycles are counted by the four-point method, and what never closes is counted in half cycles. Damage is added up by Miner's rule, as a fraction of the part's life. A cycle whose swing runs through several maneuvers is *shared*: it goes in one bar for that set of maneuvers, and in none of their own. NOTES.md has the finer points.
 
 ## What's proved, and what's tested
+The proofs start from the samples and the log entries that were read, and stop before anything is printed or drawn. They're about runs that give a result: that good input isn't refused is only tested.
+
 Proved, for every record:
-- Counting puts each turning point in one full cycle or in two half cycles, and each end of the record in one half cycle. The cycles add up to exactly the rising and falling between the turning points. What `--gate` then drops is only tested.
-- Adding a sample along a steady rise or fall changes neither the strains of the turning points nor how they're paired into cycles.
-- The maneuvers found for a span of time are just those that ran during it, each once. Turning the log into runs, and a cycle into a span, is only tested.
-- Grouping cycles, for the bars and for the heat map, puts each in its own group once and in no other. Adding up each group's damage, which is in floating point, is only tested.
+- **Turning points.** Peaks and valleys take turns, from the first sample to the last. A point's times are just when the strain reached it and when it left.
+- **Counting.** Each turning point is in one full cycle or in two half cycles, and each end of the record is in one half cycle. Before the gate, the cycles add up to exactly the rising and falling from sample to sample, and one of them runs between the highest sample and the lowest.
+- **Pairing.** A full cycle is a closed loop within the swing around it, and cycles nest and never cross. The half cycles run from one end of the record to the other, and nothing more can close among them.
+- **The gate.** It drops the full cycles that are under it, and nothing else. Every other point is still accounted for, and the numbers of retained and dropped points are right.
+- **A steady rise or fall.** Adding a sample along one changes neither the strains of the turning points nor how they're paired. If it's strictly between its neighbors, or equal to both, it also changes no cycle's times, maneuvers or damage. One that equals just one neighbor may lengthen a rest at a turning point, and so shorten a cycle's span.
+- **The log.** Every moment of the record has one maneuver: the one that the log gives, or "(not logged)" if it gives none. Each cycle is charged to at least one maneuver, and to just those that ran during it.
+- **Bars and cells.** Each cycle is in just one row of the summary, one bar and one cell of the heat map. A row's or a cell's damage is the sum of its own cycles', and a bar's is the sum of its rows'. That a cycle lies within its cell's edges is only tested.
+- **Goodman's rule.** It never makes a range smaller, or puts it below a smaller one about the same mean. That's for a strength from 1 to 10,000,000 MPa, and a mean that isn't within a millionth of the strength.
 
 Only tested:
-- The right points are paired. The counts match ASTM E1049's worked example, and its three-point method on generated records, and the largest swing is always counted.
-- The fatigue curve, Goodman's rule, and that the bars and the heat map each add up to the total damage.
-- Reading and refusing input, saving the output whole or not at all, and all of the drawing.
+- The counts match ASTM E1049's worked example, and its three-point method on generated records.
+- Turning strain into stress, the size of Goodman's correction, and looking damage up on the fatigue curve. That a larger swing never does less damage is tested on generated curves, and with Goodman's rule on three curves.
+- The bars and the heat map each add up to the total damage. They do so only to within rounding, since they add in another order.
+- Reading and refusing input, and saving the output whole or not at all.
+- All of the drawing and wording, including that the chart, the summary and the CSV show every cycle, and call the shared ones shared.
