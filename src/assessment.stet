@@ -242,9 +242,7 @@ pub proof fn larger_swing_stays_larger(method: Method, smaller: F64, larger: F64
 
   if method.ultimate is some(strength) {
     spec margin = 1.0 - max(mean, 0.0) / strength
-    prove 1e-7 <= margin <= 1.0
     prove mean < strength
-    prove smaller <= smaller / margin
     prove smaller / margin <= larger / margin
   }
 }

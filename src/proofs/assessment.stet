@@ -64,8 +64,6 @@ proof fn points_add_up(count: Count, method: Method) {
   each_has_two_ends(count.cycles, size)
   neighbors_add_up(size, size)
   prove noise.sum(counted => counted.kind.halves) == 2 * noise.size
-  prove range_list(0, size).sum(at => halves_of(noise, at))
-    == 2 * range_list(0, size).count(at => is_dropped(at, count, method))
   prove range_list(0, size).sum(at => halves_of(count.cycles, at))
     == range_list(0, size).sum(at => rainflow.neighbors(at, size))
 }

@@ -65,12 +65,9 @@ proof fn widest_spans_all(open: [Cycle], strains: [Strain], n: Int) {
 
   claim spans_all(open[widest(open, strains, n)], strains, open[n - 1].to)
 
-  prove open[0].from == 0
-
   if n >= 2 {
     widest_spans_all(open, strains, n - 1)
     swings_turn(open[n - 2], open[n - 1], strains)
-    if n >= 3 { swings_turn(open[n - 3], open[n - 2], strains) }
   }
 }
 
@@ -79,7 +76,4 @@ proof fn swings_turn(first: Cycle, second: Cycle, strains: [Strain]) {
   require is_swing(strains, first.from, first.to) and is_swing(strains, second.from, second.to)
 
   claim not is_between(strains[first.from], strains[first.to], strains[second.to])
-
-  prove is_between(strains[first.from], strains[first.to - 1], strains[first.to])
-  prove is_between(strains[first.to], strains[first.to + 1], strains[second.to])
 }

@@ -13,11 +13,5 @@ proof fn members_add_up(cycles: [Cycle], members: [Size]) {
     members.map(at => cycles[at]).sum(cycle => cycle.damage),
   )
 
-  if members.size > 0 {
-    members_add_up(cycles, members[..members.size - 1])
-    prove identical(
-      members.map(at => cycles[at])[..members.size - 1],
-      members[..members.size - 1].map(at => cycles[at]),
-    )
-  }
+  if members.size > 0 { members_add_up(cycles, members[..members.size - 1]) }
 }
