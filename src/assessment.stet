@@ -118,6 +118,12 @@ fn retained_cycles(count: Count, timeline: Timeline, method: Method) -> List<Cyc
     invariant are_retained(cycles, count.cycles[..at], points, method)
     invariant every cycle in cycles { is_fairly_charged(cycle, timeline) }
 
+    // Each cycle adds to either the noise or the cycles that are kept.
+    spec noise = noise_in(count.cycles[..at], points, method)
+    prove count.cycles[..at + 1] == count.cycles[..at] + [counted]
+    prove noise_in(count.cycles[..at + 1], points, method)
+      == if is_noise(counted, points, method) { noise + [counted] } else { noise }
+
     (first, second) = (count.points[counted.from], count.points[counted.to])
     range = method.stress((second.strain - first.strain).abs())
 
@@ -139,6 +145,13 @@ fn retained_cycles(count: Count, timeline: Timeline, method: Method) -> List<Cyc
       damage: method.curve.damage(equivalent_range) * counted.kind.cycles(),
       maneuvers: timeline.maneuvers_between(first.left, second.reached),
     })
+
+    // The points are in order of time, so a cycle's times pick out just its own two.
+    prove every i, point in points {
+      halves_at(cycles[cycles.size - 1], point) == rainflow.halves_at(counted, i)
+    }
+
+    prove describes(cycles[cycles.size - 1], counted, points, method)
   }
 
   cycles.sort_by_int(cycle => cycle.start)
