@@ -10,6 +10,11 @@ test "columns are found by name, however they're typed" {
     == [Sample { time: 0, strain: -1_250_000 }, Sample { time: 500_000, strain: 300_000_000 }]
 }
 
+test "other columns are ignored, even if two of them have the same name" {
+  expect parse("time,unit,microstrain,unit\n0,s,1,ue\n1,s,2,ue\n").samples
+    == [Sample { time: 0, strain: 1_000_000 }, Sample { time: 1_000_000, strain: 2_000_000 }]
+}
+
 test "a dropout or a logger's overload code is refused" {
   cell = each("", "NaN", "inf", "9.9e37", "1000000.1", "12 ue")
   expect refusal("0,1\n1,{cell}\n")
