@@ -9,10 +9,15 @@ pub data Invalid { line: Int?, message: Text }
 // other columns are ignored.
 pub fn each_row(text: Str, columns: [Str], handle: fn(Int, [Str]) fails Invalid) fails Invalid {
   {
-    var reader = csv.named_reader(text, ',')
-    names = reader.names.map(name => name.trim().lower_ascii())
+    // A `named_reader` would refuse a repeated name, even among the columns that are ignored.
+    var reader = csv.reader(text, ',')
+    names = if reader.next() { reader.row.map(name => name.trim().lower_ascii()) } else { [] }
     positions = columns.map(column => position_of(column, names, columns))
     while reader.next() {
+      if reader.row.size != names.size {
+        fail csv.ParseError { line: reader.line, kind: :wrong_cell_count }
+      }
+
       handle(reader.line, positions.map(at => reader.row[at].trim()))
     }
   } catch csv.ParseError(e) {
