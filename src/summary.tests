@@ -22,3 +22,10 @@ test "the summary has every cycle, however many accounts there are" {
     == assessed.cycles.sum(cycle => cycle.kind.cycles())
   for row in rows { expect (row[3] == "Shared:") == row.has("+") }
 }
+
+test "a maneuver with a + in its name isn't shown as two others" {
+  log = "0,1,Idle\n1,2,Pump + Turbine\n2,3,Idle\n3,4,Pump\n4,5,Turbine\n"
+  summary = text(assess_plain([0, 50, 100, 60, 20, -20], log))
+  expect summary.lines()[5..].map(line => line.cut_text("Shared: ").1 else "")
+    == ["Idle + Pump + Turbine", `Idle + "Pump + Turbine"`]
+}
