@@ -1,4 +1,5 @@
 import ./fixtures { assess_busy, assess_plain, is_close }
+import ./wording
 
 fn rows_of(assessed: Assessment) -> List<List<Text>> {
   var written = List<u8>()
@@ -39,5 +40,33 @@ test "no cycle is left out, and each that spans several maneuvers is marked as s
     names = Set.of(List.filled_by(end - start, second => "M{(start + second) / 5 % 5}")).keys()
     expect row[9] == names.sorted().join(" + ")
     expect row[8] == if names.size == 1 { "no" } else { "yes" }
+  }
+}
+
+// Every list of names that five of these words can make, where | ends a name.
+fn awkward_name_lists() -> List<List<Text>> {
+  words = ["|", "Pump", "+", `"Pump`, `Pump"`, "Shared:"]
+  var lines: List<Text> = [""]
+  for _ in 0..5 {
+    lines = lines.flat_map(line => words.map(word => "{line} {word}"))
+  }
+
+  lines
+    .map(line => line.split('|').filter(name => not name.is_blank()).map(name => "{name.trim()}"))
+    .filter(names => not names.is_empty())
+}
+
+test "two cycles' maneuvers are written alike only if they're the same" {
+  var by_owner = Map<Text, List<Text>>(), by_cell = Map<Text, List<Text>>()
+  for names in awkward_name_lists() {
+    var log = csv.Writer.for_programs(',')
+    for at, name in names { log.write_row(["{at}", "{at + 1}", name]) }
+
+    // This is one rise, through all of the maneuvers.
+    assessed = assess_plain(List.filled_by(names.size + 1, at => at), log.take_text())
+    spanned = assessed.timeline.names
+    owner = wording.owner(assessed.timeline, assessed.cycles[0].maneuvers)
+    expect by_owner.get_or_insert(owner, spanned) == spanned
+    expect by_cell.get_or_insert(rows_of(assessed)[1][9], spanned) == spanned
   }
 }
