@@ -25,6 +25,7 @@
 - With `--ultimate`, a compressive mean earns no credit, and a mean that reaches the ultimate strength is refused. The fatigue limit applies to the corrected range, but the chart shows the measured one.
 - The modulus has to be from 0.001 to 2000 GPa, which catches one that's given in MPa.
 - Log entries may be in any order, and those outside the record are left out. Names that differ only in case are one maneuver.
+- The names of a cycle's maneuvers are joined with " + ". A name that has such a + of its own, or starts with a quote, is put in quotes.
 - Time that the log doesn't cover gets a warning, and counts as a maneuver, so a cycle that runs into it is shared. So does an entry that's called "(not logged)", in any case.
 - Warnings go to standard error and onto the chart, and don't change the exit code.
 - The chart has up to 16 bars for single maneuvers and 7 for shared sets. Past that, the last bar holds all the smallest. The summary lists every one. Maneuvers' colors repeat after 12.

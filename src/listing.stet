@@ -1,6 +1,7 @@
 // Every cycle as a row of CSV, for checking the count or taking it further.
 import csv
 import ./assessment { Assessment }
+import ./wording
 
 // A long record has millions of cycles, so the rows are passed to `add` one at a time.
 pub fn write<E>(assessed: Assessment, add: fn([u8]) fails E) fails E {
@@ -26,9 +27,7 @@ pub fn write<E>(assessed: Assessment, add: fn([u8]) fails E) fails E {
     }
 
     writer.write_cell(if cycle.maneuvers.size > 1 { "yes" } else { "no" })
-    writer.write_cell(
-      cycle.maneuvers.map(maneuver => assessed.timeline.names[maneuver]).join(" + ")
-    )
+    writer.write_cell(wording.name_list(assessed.timeline, cycle.maneuvers))
     add(writer.take_text())
   }
 }

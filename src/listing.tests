@@ -1,5 +1,4 @@
 import ./fixtures { assess_busy, assess_plain, is_close }
-import ./wording
 
 fn rows_of(assessed: Assessment) -> List<List<Text>> {
   var written = List<u8>()

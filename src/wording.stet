@@ -45,9 +45,19 @@ pub fn time(on: Clock, at: Time) -> Text {
   }
 }
 
+// Joins the maneuvers' names with +. A name is put in quotes if it could be misread there.
+pub fn name_list(log: Timeline, maneuvers: [Maneuver]) -> Text {
+  maneuvers.map(maneuver => quoted_if_needed(log.names[maneuver])).join(" + ")
+}
+
+fn quoted_if_needed(name: Str) -> Text {
+  if not name.words().has("+") and not name.starts_with(`"`) { return name }
+  `"` + name.replace(`"`, `""`) + `"`
+}
+
 // Who a cycle is charged to.
 pub fn owner(log: Timeline, maneuvers: [Maneuver]) -> Text {
-  names = maneuvers.map(maneuver => log.names[maneuver]).join(" + ")
+  names = name_list(log, maneuvers)
   if maneuvers.size > 1 { "Shared: {names}" } else { names }
 }
 
