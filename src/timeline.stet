@@ -1,4 +1,5 @@
 // What the machine was doing at each moment of a strain record, from its operating log.
+import cost
 import unicode
 import ./clock { Clock, Time }
 import ./sheet { Invalid }
@@ -46,6 +47,10 @@ pub fn Timeline.maneuvers_between(self, from: Time, to: Time) -> List<Maneuver> 
   claim if @runs.size > 0 and @runs[0].start <= from < to <= @runs[@runs.size - 1].end {
     result.size > 0
   }
+
+  // Cycles nest, so any number of them may span the same runs. The work for each can depend on how
+  // many maneuvers there are, but not on how often they ran.
+  claim cost.steps() <= 10 * (@names.size + 100) * (@names.size + 100)
 
   first = @runs.partition_point(run => run.end <= from)
   last = @runs.partition_point(run => run.start < to)
