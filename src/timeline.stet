@@ -14,7 +14,11 @@ pub type Maneuver = Size
 pub data Run { start: Time, end: Time, maneuver: Maneuver }
 
 // The names are in order of first appearance.
-pub type Timeline { pub readonly names: List<Text>, pub readonly runs: List<Run> }
+pub type Timeline {
+  pub readonly names: List<Text>,
+  pub readonly runs: List<Run>,
+  positions: List<List<Size>>,  // for each maneuver, where it is in `runs`
+}
   claim every run in @runs { run.start < run.end and run.maneuver < @names.size }
   // Each run starts just as the one before it ends, and is of another maneuver.
   claim every i in 1..@runs.size {
@@ -22,6 +26,11 @@ pub type Timeline { pub readonly names: List<Text>, pub readonly runs: List<Run>
   }
   claim every j in 0..@runs.size {
     every i in 0..j { @runs[i].end <= @runs[j].start }
+  }
+  claim @positions.size == @names.size
+  claim every at, run in @runs { @positions[run.maneuver].has(at) }
+  claim every maneuver, own in @positions {
+    own.is_sorted() and every at in own { at < @runs.size and @runs[at].maneuver == maneuver }
   }
 
 // Whether the runs go from `start` to `end`, and no further.
@@ -55,7 +64,25 @@ pub fn Timeline.maneuvers_between(self, from: Time, to: Time) -> List<Maneuver> 
   first = @runs.partition_point(run => run.end <= from)
   last = @runs.partition_point(run => run.start < to)
   var found = List<Maneuver>()
+
+  // Go through the maneuvers or the runs, whichever there are fewer of.
+  if @names.size < last - first {
+    for maneuver, own in @positions {
+      invariant every at in first..last {
+        if @runs[at].maneuver < maneuver { found.has(@runs[at].maneuver) }
+      }
+
+      next = own.partition_point(at => at < first)
+      if next < own.size and own[next] < last { found.push(maneuver) }
+    }
+
+    return found
+  }
+
   for at in first..last {
+    invariant found.size <= at - first
+    invariant cost.steps() <= 200 + (at - first) * 10 * (@names.size + 100)
+
     maneuver = @runs[at].maneuver
     place = found.partition_point(other => other < maneuver)
     if place == found.size or found[place] != maneuver { found.insert(place, maneuver) }
@@ -100,7 +127,9 @@ fn of_entries(entries: [Entry], start: Time, end: Time) -> Timeline {
     }
   }
 
-  var timeline = Timeline { names: [], runs: [] }, known = Map<Text, Maneuver>(), covered = start
+  var timeline = Timeline { names: [], runs: [], positions: [] }
+  var known = Map<Text, Maneuver>()
+  var covered = start
   for at, entry in entries {
     invariant start <= covered <= end
     invariant if timeline.runs.is_empty() {
@@ -169,11 +198,13 @@ fn Timeline.extend(edit self, start: Time, end: Time, name: Str, edit known: Map
   if maneuver == @names.size {
     // Other modules know a gap by its exact name, so the log can't choose another spelling for it.
     @names.push(if key == unicode.name_key(unlogged) { unlogged } else { name })
+    @positions.push([])
   }
 
   if @runs.last() is some(last) and last.maneuver == maneuver {
     @runs[@runs.size - 1].end = end
   } else {
+    @positions[maneuver].push(@runs.size)
     @runs.push(Run { start, end, maneuver })
   }
 }
