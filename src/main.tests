@@ -50,6 +50,15 @@ test "samples along a steady rise change nothing in the list of cycles" with sce
   })
 }
 
+test "a sample that's a few nanoseconds early doesn't make a cycle shared" with scenarios {
+  with_inputs(() => {
+    at = "2027-01-08T06:00"
+    write_file("strain", "time,microstrain\n{at}:00.999999999,0\n{at}:02,500\n")
+    write_file("log", "start,end,maneuver\n{at}:00,{at}:01,Idle\n{at}:01,{at}:02,Start\n")
+    expect run_command("strain log curve -f cycles").stdout.ends_with(",no,Start\n")
+  })
+}
+
 test "a warning goes to standard error" with scenarios {
   with_inputs(() => {
     write_file("log", "start,end,maneuver\n0,2,Start\n")
