@@ -27,7 +27,14 @@ pub fn Clock.parse(self, text: Str) -> Time? {
   }
 }
 
-fn parse_timestamp(text: Str) -> Time? { Time.of((try time.parse(text)).micros()) }
+// Rounds to the nearest microsecond, but not past the end of the year 9999.
+fn parse_timestamp(text: Str) -> Time? {
+  exact = time.Timestamp.parse(text) catch _ { return none }
+  (seconds, nanoseconds) = exact.to_parts()
+  Time.of(min(seconds * second + (nanoseconds + 500) / 1000, last_timestamp))
+}
+
+const last_timestamp = 253_402_300_800 * second - 1
 
 // Reads a cell of a file whose times are all on this clock.
 pub fn Clock.read_cell(self, cell: Str, line: Int) -> Time {
