@@ -1,4 +1,5 @@
 import ./assessment { Method }
+import ./curve
 import ./fixtures { assess_plain, assess_with, cubic_method }
 
 test "numbers have three significant digits" {
@@ -16,6 +17,12 @@ test "a share isn't rounded to nothing or to everything" {
 test "a record may use none of the life, or more than all of it" {
   expect life_used(assess_plain([5, 5])) == "This record of 1 s uses none of the fatigue life."
   expect life_used(assess_plain([0, 20000])) == "This record of 1 s uses 400% of the fatigue life."
+}
+
+test "a range just under a nearly flat end of the curve doesn't give an infinite life" {
+  flat_end = curve.parse("range_mpa,cycles\n200,1e5\n100,1e7\n99.9,1e10\n")
+  expect life_used(assess_with(Method { curve: flat_end, modulus: 200.0 }, [0, 451]))
+    .ends_with("which would last more than 1e308 such records.")
 }
 
 test "gaps in the log and cycles beyond the curve get a warning" {
