@@ -53,3 +53,12 @@ test "a length of time has a unit to suit it" {
   expect [119, 120, 7140, 7200, 86_400].map(seconds => duration(seconds * clock.second)).join(", ")
     == "119 s, 2 min, 119 min, 2 h, 24 h"
 }
+
+type Power = Int where -1074 <= it <= 1023
+
+test "any damage that can be assessed is put in figures" (power: Power) {
+  damage = each(F64(2).pow(F64(power)), F64.from_bits(1), F64.max_value())
+  sentence = life_used(Assessment { ..assess_plain([0, 1]), damage })
+  expect not sentence.contains("Infinity") and not sentence.contains("NaN")
+  expect not sentence.contains("none") and not sentence.contains(" 0% ")
+}
