@@ -7,8 +7,9 @@ import ./timeline { Maneuver, Timeline }
 pub fn rounded(number: F64) -> Text {
   if number == 0.0 { return "0" }
   if number < 0.0 { return "-{rounded(-number)}" }
+  if number == F64.infinity() { return "more than 1e308" }  // It overflowed.
 
-  (digits, scale) = number.decimal_digits() else return "{number}"
+  (digits, scale) = number.decimal_digits() else panic("it's a number")
   excess = max("{digits}".size - 3, 0)
   kept = digits.mul_div(1, 10.pow(excess), :half_up) else panic("dividing makes it smaller")
   exponent = scale + excess + "{kept}".size - 1
