@@ -104,6 +104,13 @@ test "a wrong command line, or a file that can't be used, has its own exit code"
   })
 }
 
+test "an output whose name is too long is one that can't be written" with scenarios {
+  with_inputs(() => {
+    result = run_command("strain log curve -o {"a".repeat(300)}")
+    expect result.exit_code == 3 and result.stderr.starts_with("rainflow: can't write the output: ")
+  })
+}
+
 test "the output is saved whole or not at all" with scenarios {
   with_inputs(() => {
     write_file("out", "an earlier result")
