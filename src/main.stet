@@ -49,11 +49,14 @@ Options is cli.Cli {
 
 type Failure { exit_code: u8, message: Text }
 
-fn load<T: Owned>(file: cli.File, parse: fn(Str) -> T fails sheet.Invalid) -> T {
-  text = io.read_text(file.path()) catch e {
-    fail Failure { exit_code: 2, message: "{e.unquoted()}" }
-  }
+fn unreadable(e: io.Error) -> Failure { Failure { exit_code: 2, message: "{e.unquoted()}" } }
 
+fn unwritable(e: io.Error) -> Failure {
+  Failure { exit_code: 3, message: "can't write the output: {e.unquoted()}" }
+}
+
+fn load<T: Owned>(file: cli.File, parse: fn(Str) -> T fails sheet.Invalid) -> T {
+  text = io.read_text(file.path()) catch e { fail unreadable(e) }
   parse(text) catch e {
     place = if e.line is some(line) { "{file.text()}:{line}" } else { "{file.text()}" }
     fail Failure { exit_code: 1, message: "{place}: {e.message}" }
@@ -85,11 +88,11 @@ fn assess_inputs(options: Options) -> Assessment {
 
 fn protect_inputs(options: Options) {
   out = options.out else return
-  for input in [options.strain, options.log, options.curve] {
-    is_input = io.is_same_file(out.path(), input.path()) catch e {
-      fail Failure { exit_code: 2, message: "{e.unquoted()}" }
-    }
 
+  // Look at the output alone first, so that what's wrong with it isn't blamed on an input.
+  _ = io.stat(out.path()) catch e { fail unwritable(e) }
+  for input in [options.strain, options.log, options.curve] {
+    is_input = io.is_same_file(out.path(), input.path()) catch e { fail unreadable(e) }
     if is_input {
       fail Failure { exit_code: 2, message: "--out would overwrite {input.text()}" }
     }
@@ -106,7 +109,7 @@ fn run(options: Options) {
     :summary => add(summary.text(assessed))
     :cycles => listing.write(assessed, add)
   }) catch e {
-    fail Failure { exit_code: 3, message: "can't write the output: {e.unquoted()}" }
+    fail unwritable(e)
   }
 }
 
