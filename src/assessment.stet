@@ -64,7 +64,8 @@ pub fn assess(take record: Record, take timeline: Timeline, take method: Method)
     result.retained_points == result.cycles.sum(cycle => cycle.kind.halves) + 1
   }
 
-  // Each cycle is one that was counted and isn't under the gate, with its times and its stresses.
+  // Each cycle is one that was counted and isn't under the gate, with its times, its stresses and
+  // the damage that the curve gives for its corrected range.
   claim if succeeds {
     every cycle in result.cycles {
       any counted in whole.cycles {
@@ -83,6 +84,9 @@ pub fn assess(take record: Record, take timeline: Timeline, take method: Method)
   }
 
   claim if succeeds { result.timeline == old timeline }
+  claim if succeeds {
+    identical((result.record, result.method), (old record, old method))
+  }
 
   claim if succeeds {
     identical(result.damage, result.cycles.sum(cycle => cycle.damage))
@@ -185,6 +189,9 @@ spec fn describes(cycle: Cycle, counted: rainflow.Cycle, points: [Point], method
     )
     and identical(cycle.range, method.stress((second.strain - first.strain).abs()))
     and identical(cycle.mean, method.stress(first.strain + second.strain) / 2.0)
+    and method.equivalent_range(cycle.range, cycle.mean) is some(corrected)
+    and identical(cycle.equivalent_range, corrected)
+    and identical(cycle.damage, method.curve.damage(corrected) * cycle.kind.cycles())
 }
 
 spec fn is_fairly_charged(cycle: Cycle, timeline: Timeline) -> Bool {

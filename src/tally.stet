@@ -21,6 +21,11 @@ pub fn accounts(cycles: [Cycle]) -> List<Account> {
     is_total_of(account.total, cycles.filter(cycle => cycle.maneuvers == account.maneuvers))
   }
 
+  // The chart blames the first, and puts the last ones together if it runs out of room.
+  claim every j in 0..result.size {
+    every i in 0..j { not (result[i].total.damage < result[j].total.damage) }
+  }
+
   keys = cycles.map(cycle => cycle.maneuvers)
   groups = group(keys)
   var found = List<Account>()

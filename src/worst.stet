@@ -11,6 +11,17 @@ const context_color = svg.hex(0xaab4bf)
 
 // The worst comes first, and of equals the earliest. A harmless cycle is never picked.
 pub fn pick(cycles: [Cycle], most: Size) -> List<Cycle> {
+  claim result.size == min(most, cycles.count(cycle => cycle.damage > 0.0))
+  claim every j in 0..result.size {
+    every i in 0..j { result[i].damage >= result[j].damage }
+  }
+
+  // No cycle is passed over for one that does less damage.
+  claim every cycle in cycles {
+    (any picked in result { identical(picked, cycle) })
+      or (every picked in result { not (picked.damage < cycle.damage) })
+  }
+
   var order = List.filled_by(cycles.size, at => at).filter(at => cycles[at].damage > 0.0)
   order.sort_by(at => -cycles[at].damage)
   order.first_items(most).map(at => cycles[at])
