@@ -1,6 +1,6 @@
 import random
 import ./curve
-import ./fixtures { assess_plain, assess_with, cubic_curve, is_close }
+import ./fixtures { assess_busy, assess_plain, assess_with, cubic_curve, is_close }
 
 test "a shared cycle has its own bar, to the same scale" {
   assessed = assess_plain([0, 150, 50, 200], "0,2,Start\n2,3,Run\n")
@@ -18,6 +18,18 @@ test "a shared cycle has its own bar, to the same scale" {
 
   expect verdict(assessed, accounts)
     == "Start does the most damage on its own, at 20.0%. Cycles that span several maneuvers do 80.0%."
+}
+
+test "the verdict names the maneuver whose own cycles do the most damage" {
+  assessed = assess_busy(each(0..5), each(2, 5, 40))
+  own_damage = List.filled_by(assessed.timeline.names.size, maneuver => {
+    assessed.cycles.filter(cycle => cycle.maneuvers == [maneuver]).sum(cycle => cycle.damage)
+  })
+
+  top = own_damage.find_max_by(damage => damage) else panic("there are maneuvers")
+  share = wording.share(own_damage[top], assessed.damage)
+  expect verdict(assessed, tally.accounts(assessed.cycles))
+    .starts_with("{assessed.timeline.names[top]} does the most damage on its own, at {share}.")
 }
 
 test "a gap in the log can be the worst" {

@@ -37,3 +37,13 @@ test "a close-up says how many maneuvers share its cycle" {
   expect drawn.text().contains("Shared by 3 maneuvers")
     and drawn.text().contains("Shared: Start + Load + Run")
 }
+
+test "a close-up has its cycle in red, from one turning point right to the other" {
+  assessed = assess_plain([10, 0, 40, 100, 90])
+  drawn = Html.join(card(assessed, pick(assessed.cycles, 1)[0], 1, 436.0).shapes)
+  [line] = drawn.text().lines().filter(shape => shape.contains("stroke=\"{red}\""))
+    else panic("there's one red line")
+
+  // A second is 100 pixels, from x = 32.
+  expect line.split('"').list()[1].words().map(point => point.cut(',').0) == ["132", "232", "332"]
+}
