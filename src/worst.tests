@@ -1,4 +1,4 @@
-import ./fixtures { assess_plain }
+import ./fixtures { assess_busy, assess_plain }
 
 test "the worst cycles are picked by damage, where a half cycle counts half" {
   // The full cycle of 90 does more damage than the half cycle of 100.
@@ -7,6 +7,13 @@ test "the worst cycles are picked by damage, where a half cycle counts half" {
   expect pick(cycles, 99).size == 4
   expect pick(cycles, 0).is_empty()
   expect pick(cycles.map(cycle => Cycle { ..cycle, damage: 0.0 }), 3).is_empty()
+}
+
+// The claims on `pick` would allow the same cycle twice.
+test "each that's picked is another of the record's cycles" {
+  cycles = assess_busy(each(0..3), 3).cycles
+  picked = pick(cycles, each(5, 1000))
+  expect picked.all(cycle => cycles.has(cycle) and picked.count(other => other == cycle) == 1)
 }
 
 test "a highlight runs from one turning point to the other" {
