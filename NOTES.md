@@ -1,9 +1,11 @@
 # Notes
 
 ## Open questions about the spec
-- **When does a cycle span a maneuver?** Here, when the maneuver runs for any time between the cycle's two turning points. The way back, which closes a full cycle, isn't included.
+- **When does a cycle span a maneuver?** Here, when the maneuver runs for any time between the cycle's two turning points. The way back, which closes a full cycle, isn't included. **That can change the chart's answer.** Take 20 identical days of a clean rise in Start, a level Run, a fall in Stop and a level Idle. Each full cycle is the fall from a peak to a valley, so Stop gets 97.5% of the damage and Start gets no bar, though they move the metal equally. The alternative is to include the way back, which would make all of those shared, and would move about 8% of the example's damage from maneuvers' own bars to shared ones. Its cost is that a loop usually closes between two samples, so a sample that's added along a rise could move a cycle to another bar.
+- **Is a sample with exactly a turning point's strain part of a steady rise?** Here it's a rest, and a rest isn't part of a cycle that starts or ends there. So adding one changes no cycle's size or damage, but it can take a maneuver out of a cycle's span, and move the cycle to another bar. No other sample along a rise or fall can. The alternative is to include rests, which would blame a standstill for the start that follows it, and an added sample could then add a maneuver.
 - **Who pays for a shared cycle?** Here, no single maneuver. Its damage goes to one shared bar for the set of maneuvers that it spans, since any split between them would be made up.
 - **What does the fatigue curve give?** Here, cycles to failure by stress *range*, and not by amplitude, which is half of it. The column has to be called `range_mpa`, so that a curve of amplitudes isn't read by mistake.
+- **Should a peak above the ultimate strength be refused?** Here, `--ultimate` only refuses a cycle whose mean reaches it. A swing from 0 to 900 MPa at a strength of 800 is given a life, with a warning only if it's past the top of the curve. The alternative is to refuse it or warn of it, since the part would have broken.
 
 ## Rules that must always hold
 1. Every retained turning point is in one full cycle, or else in the chain of half cycles. None is lost or used twice.
@@ -17,9 +19,8 @@
 ## Other rules
 - The first and last samples are turning points, unless the strain never moves. Then there are no points and no cycles.
 - The record is counted as it stands, and not as a block that repeats. So "would last N such records" is a little hopeful where the half cycles do much of the damage.
-- Strain is rounded to a millionth of a microstrain, and time to a microsecond. Strain beyond 100% is refused, as is a blank or NaN. A jump in time is not a gap: the strain is taken to move steadily across it.
+- Strain is rounded to a millionth of a microstrain, and time to a microsecond. Seconds past 4 billion may be off by some microseconds. A leap second is read as the second after it. Strain beyond 100% is refused, as is a blank or NaN. A jump in time is not a gap: the strain is taken to move steadily across it.
 - Zero strain is zero stress. Any stress that was there when the gauge was zeroed has to be added to the record.
-- If the strain rests at a turning point, the rest isn't part of a cycle that starts or ends there. So an added sample with exactly a turning point's strain can shorten a cycle's span, and take a maneuver out of it. No other sample along a rise or fall can.
 - The gate never drops a half cycle, or changes a larger cycle.
 - The fatigue curve is straight between its points on log-log axes, and is extended past both ends. Going past the top gets a warning. Its rows may be in any order, but a larger range has to have fewer cycles.
 - With `--ultimate`, a compressive mean earns no credit, and a mean that reaches the ultimate strength is refused. The fatigue limit applies to the corrected range, but the chart shows the measured one.
@@ -29,5 +30,6 @@
 - Time that the log doesn't cover gets a warning, and counts as a maneuver, so a cycle that runs into it is shared. So does an entry that's called "(not logged)", in any case.
 - Warnings go to standard error and onto the chart, and don't change the exit code.
 - The chart has up to 16 bars for single maneuvers and 7 for shared sets. Past that, the last bar holds all the smallest. The summary lists every one. Maneuvers' colors repeat after 12.
+- If maneuvers tie for the most damage, the headline names just one.
 - A cycle that does no damage is never highlighted.
 - `--out` can't name one of the inputs.

@@ -12,7 +12,7 @@ Build it, and try it on a made-up day at a pumped storage station:
 Open the chart in a browser, and point at a cell or a bar for its details.
 
 ## Inputs
-The three files are CSV. Columns are found by name, and others are ignored.
+The three files are CSV, in UTF-8. Columns are found by name, and others are ignored.
 
 | File | Columns | |
 |-|-|-|
@@ -35,7 +35,7 @@ Times are seconds (`12.5`), timestamps (`2027-01-08T06:00:00`), or timestamps wi
 It exits with 1 if an input makes no sense, 2 if the command line is wrong or a file can't be read, and 3 if the output can't be written. A day at 100 samples a second takes about 3 seconds and 800 MB.
 
 ## Method
-Cycles are counted by the four-point method, and what never closes is counted in half cycles. Damage is added up by Miner's rule, as a fraction of the part's life. A cycle whose swing runs through several maneuvers is *shared*: it goes in one bar for that set of maneuvers, and in none of their own. NOTES.md has the finer points.
+Cycles are counted by the four-point method, and what never closes is counted in half cycles. Damage is added up by Miner's rule, as a fraction of the part's life. A cycle whose swing runs through several maneuvers is *shared*: it goes in one bar for that set of maneuvers, and in none of their own. A full cycle is charged by its swing from one turning point to the other, and not by the way back. So where one maneuver just undoes another, as a stop undoes a start, one of the two can get the damage of both. NOTES.md has that question, and the finer points.
 
 ## What's proved, and what's tested
 The proofs start from the samples and the log entries that were read, and stop before anything is printed or drawn. They're about runs that give a result: that good input isn't refused is only tested.
@@ -46,13 +46,15 @@ Proved, for every record:
 - **Pairing.** A full cycle is a closed loop within the swing around it, and cycles nest and never cross. The half cycles run from one end of the record to the other, and nothing more can close among them.
 - **The gate.** It drops the full cycles that are under it, and nothing else. Every other point is still accounted for, and the numbers of retained and dropped points are right.
 - **A steady rise or fall.** Adding a sample along one changes neither the strains of the turning points nor how they're paired. If it's strictly between its neighbors, or equal to both, it also changes no cycle's times, maneuvers or damage. One that equals just one neighbor may lengthen a rest at a turning point, and so shorten a cycle's span.
-- **The log.** Every moment of the record has one maneuver: the one that the log gives, or "(not logged)" if it gives none. Each cycle is charged to at least one maneuver, and to just those that ran during it.
+- **The log.** Every moment of the record has one maneuver: the one that the log gives, or "(not logged)" if it gives none. Each cycle is charged to at least one maneuver, and to just those that ran between its two turning points. The work of finding them has a limit that depends on how many maneuvers there are, and not on the length of the log.
 - **Bars and cells.** Each cycle is in just one row of the summary, one bar and one cell of the heat map. A row's or a cell's damage is the sum of its own cycles', and a bar's is the sum of its rows'. That a cycle lies within its cell's edges is only tested.
+- **Damage.** A cycle's damage is what the curve gives for its corrected range, or half of that for a half cycle. The total is the sum of the cycles'.
+- **The worst.** The summary's rows are in order of damage, and so are the highlighted cycles. No cycle is passed over for one that does less damage. That none is highlighted twice is only tested.
 - **Goodman's rule.** It never makes a range smaller, or puts it below a smaller one about the same mean. That's for a strength from 1 to 10,000,000 MPa, and a mean that isn't within a millionth of the strength.
 
 Only tested:
 - The counts match ASTM E1049's worked example, and its three-point method on generated records.
-- Turning strain into stress, the size of Goodman's correction, and looking damage up on the fatigue curve. That a larger swing never does less damage is tested on generated curves, and with Goodman's rule on three curves.
+- Turning strain into stress, the size of Goodman's correction right up to the strength, and looking damage up on the fatigue curve. That a larger swing never does less damage is tested on generated curves, and with Goodman's rule on three curves.
 - The bars and the heat map each add up to the total damage. They do so only to within rounding, since they add in another order.
 - Reading and refusing input, and saving the output whole or not at all.
 - All of the drawing and wording, including that the chart, the summary and the CSV show every cycle, and call the shared ones shared.
