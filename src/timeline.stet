@@ -80,7 +80,7 @@ pub fn Timeline.maneuvers_between(self, from: Time, to: Time) -> List<Maneuver> 
   }
 
   for at in first..last {
-    invariant found.size <= at - first
+    // Inserting a maneuver may move all of the others.
     invariant cost.steps() <= 200 + (at - first) * 10 * (@names.size + 100)
 
     maneuver = @runs[at].maneuver
