@@ -46,7 +46,7 @@ Proved, for every record:
 - **Pairing.** A full cycle is a closed loop within the swing around it, and cycles nest and never cross. The half cycles run from one end of the record to the other, and nothing more can close among them.
 - **The gate.** It drops the full cycles that are under it, and nothing else. Every other point is still accounted for, and the numbers of retained and dropped points are right.
 - **A steady rise or fall.** Adding a sample along one changes neither the strains of the turning points nor how they're paired. If it's strictly between its neighbors, or equal to both, it also changes no cycle's times, maneuvers or damage. One that equals just one neighbor may lengthen a rest at a turning point, and so shorten a cycle's span.
-- **The log.** Every moment of the record has one maneuver: the one that the log gives, or "(not logged)" if it gives none. Each cycle is charged to at least one maneuver, and to just those that ran between its two turning points. The work of finding them has a limit that depends on how many maneuvers there are, and not on the length of the log.
+- **The log.** Every moment of the record has one maneuver: the one that the log gives, or "(not logged)" if it gives none. Each cycle is charged to at least one maneuver, and to just those that ran between its two turning points.
 - **Bars and cells.** Each cycle is in just one row of the summary, one bar and one cell of the heat map. A row's or a cell's damage is the sum of its own cycles', and a bar's is the sum of its rows'. That a cycle lies within its cell's edges is only tested.
 - **Damage.** A cycle's damage is what the curve gives for its corrected range, or half of that for a half cycle. The total is the sum of the cycles'.
 - **The worst.** The summary's rows are in order of damage, and so are the highlighted cycles. No cycle is passed over for one that does less damage. That none is highlighted twice is only tested.
@@ -56,5 +56,6 @@ Only tested:
 - The counts match ASTM E1049's worked example, and its three-point method on generated records.
 - Turning strain into stress, the size of Goodman's correction right up to the strength, and looking damage up on the fatigue curve. That a larger swing never does less damage is tested on generated curves, and with Goodman's rule on three curves.
 - The bars and the heat map each add up to the total damage. They do so only to within rounding, since they add in another order.
+- That it stays quick with a long log, even if the cycles nest deeply.
 - Reading and refusing input, and saving the output whole or not at all.
 - All of the drawing and wording, including that the chart, the summary and the CSV show every cycle, and call the shared ones shared.

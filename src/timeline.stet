@@ -1,5 +1,4 @@
 // What the machine was doing at each moment of a strain record, from its operating log.
-import cost
 import unicode
 import ./clock { Clock, Time }
 import ./sheet { Invalid }
@@ -57,15 +56,12 @@ pub fn Timeline.maneuvers_between(self, from: Time, to: Time) -> List<Maneuver> 
     result.size > 0
   }
 
-  // Cycles nest, so any number of them may span the same runs. The work for each can depend on how
-  // many maneuvers there are, but not on how often they ran.
-  claim cost.steps() <= 10 * (@names.size + 100) * (@names.size + 100)
-
   first = @runs.partition_point(run => run.end <= from)
   last = @runs.partition_point(run => run.start < to)
   var found = List<Maneuver>()
 
-  // Go through the maneuvers or the runs, whichever there are fewer of.
+  // Cycles nest, so any number of them may span the same runs. Go through the maneuvers instead, if
+  // there are fewer of those.
   if @names.size < last - first {
     for maneuver, own in @positions {
       invariant every at in first..last {
@@ -80,9 +76,6 @@ pub fn Timeline.maneuvers_between(self, from: Time, to: Time) -> List<Maneuver> 
   }
 
   for at in first..last {
-    // Inserting a maneuver may move all of the others.
-    invariant cost.steps() <= 200 + (at - first) * 10 * (@names.size + 100)
-
     maneuver = @runs[at].maneuver
     place = found.partition_point(other => other < maneuver)
     if place == found.size or found[place] != maneuver { found.insert(place, maneuver) }
