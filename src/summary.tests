@@ -29,3 +29,20 @@ test "a maneuver with a + in its name isn't shown as two others" {
   expect summary.lines()[5..].map(line => line.cut_text("Shared: ").1 else "")
     == ["Idle + Pump + Turbine", `Idle + "Pump + Turbine"`]
 }
+
+test "twenty days of starting and stopping aren't blamed on the stops" {
+  var stresses: List<Int> = [0], log = ""
+  for _ in 0..20 {
+    for (name, stress) in [("Start", 200), ("Run", 200), ("Stop", 0), ("Idle", 0)] {
+      log.add("{stresses.size - 1},{stresses.size},{name}\n")
+      stresses.push(stress)
+    }
+  }
+
+  expect text(assess_plain(stresses, log)).lines()[5..].map(line => line.words().list().join(" "))
+    == [
+      "95.0% 0.000152 19 Shared: Start + Stop + Idle",
+      "2.5% 4e-6 0.5 Shared: Start + Run + Stop + Idle",
+      "2.5% 4e-6 0.5 Stop",
+    ]
+}
