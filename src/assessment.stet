@@ -12,11 +12,13 @@ import ./turning { Point }
 pub data Method { curve: Curve, modulus: F64, ultimate: F64? = none, gate: F64 = 0.0 }
 
 // `start` is when the strain left the cycle's first turning point, and `end` is when it reached the
-// second. `damage` is a fraction of the part's life.
+// second. Its span runs from `start` to `span_end`, and takes in a full cycle's way back. `damage` is
+// a fraction of the part's life.
 pub data Cycle {
   kind: Kind,
   start: Time,
   end: Time,
+  span_end: Time,
   from: F64,
   to: F64,
   range: F64,
@@ -64,8 +66,8 @@ pub fn assess(take record: Record, take timeline: Timeline, take method: Method)
     result.retained_points == result.cycles.sum(cycle => cycle.kind.halves) + 1
   }
 
-  // Each cycle is one that was counted and isn't under the gate, with its times, its stresses and
-  // the damage that the curve gives for its corrected range.
+  // Each cycle is one that was counted and isn't under the gate, with its times, its span, its
+  // stresses and the damage that the curve gives for its corrected range.
   claim if succeeds {
     every cycle in result.cycles {
       any counted in whole.cycles {
@@ -78,7 +80,7 @@ pub fn assess(take record: Record, take timeline: Timeline, take method: Method)
     every i in 1..result.cycles.size { result.cycles[i - 1].start <= result.cycles[i].start }
   }
 
-  // Each cycle is charged to at least one maneuver, and to just those that ran during it.
+  // Each cycle is charged to at least one maneuver, and to just those that ran in its span.
   claim if succeeds {
     every cycle in result.cycles { is_fairly_charged(cycle, result.timeline) }
   }
@@ -141,6 +143,7 @@ fn retained_cycles(count: Count, timeline: Timeline, method: Method) -> List<Cyc
       kind: counted.kind,
       start: first.left,
       end: second.reached,
+      span_end: second.reached,
       from: method.stress(first.strain),
       to: method.stress(second.strain),
       range,
@@ -183,6 +186,7 @@ spec fn describes(cycle: Cycle, counted: rainflow.Cycle, points: [Point], method
   if not (counted.from < counted.to < points.size) { return false }
   (first, second) = (points[counted.from], points[counted.to])
   (cycle.kind, cycle.start, cycle.end) == (counted.kind, first.left, second.reached)
+    and is_span_end(cycle.span_end, counted, points)
     and identical(
       (cycle.from, cycle.to),
       (method.stress(first.strain), method.stress(second.strain)),
@@ -194,17 +198,23 @@ spec fn describes(cycle: Cycle, counted: rainflow.Cycle, points: [Point], method
     and identical(cycle.damage, method.curve.damage(corrected) * cycle.kind.cycles())
 }
 
+// Whether it's when the strain reached a full cycle's closing point, or a half cycle's second point.
+spec fn is_span_end(time: Time, counted: rainflow.Cycle, points: [Point]) -> Bool {
+  strains = points.map(point => point.strain)
+  any at, point in points { time == point.reached and rainflow.ends_span(at, counted, strains) }
+}
+
 spec fn is_fairly_charged(cycle: Cycle, timeline: Timeline) -> Bool {
-  cycle.start < cycle.end
+  cycle.start < cycle.end <= cycle.span_end
     and cycle.maneuvers.size > 0
     and (every i in 1..cycle.maneuvers.size { cycle.maneuvers[i - 1] < cycle.maneuvers[i] })
     and (every maneuver in cycle.maneuvers {
       any run in timeline.runs {
-        run.maneuver == maneuver and run.start < cycle.end and cycle.start < run.end
+        run.maneuver == maneuver and run.start < cycle.span_end and cycle.start < run.end
       }
     })
     and (every run in timeline.runs {
-      if run.start < cycle.end and cycle.start < run.end { cycle.maneuvers.has(run.maneuver) }
+      if run.start < cycle.span_end and cycle.start < run.end { cycle.maneuvers.has(run.maneuver) }
     })
 }
 

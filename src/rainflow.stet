@@ -141,6 +141,22 @@ spec fn is_closed(cycle: Cycle, strains: [Strain]) -> Bool {
   }
 }
 
+// Whether a cycle's span ends at this point. A full cycle's ends at its closing point: the first,
+// after its second, that's at or past its first. A half cycle has no way back.
+pub spec fn ends_span(point: Int, cycle: Cycle, strains: [Strain]) -> Bool {
+  if cycle.kind == :half { return point == cycle.to }
+  cycle.from < cycle.to < point < strains.size
+    and is_back(strains[point], cycle, strains)
+    and every at in cycle.to + 1..point { not is_back(strains[at], cycle, strains) }
+}
+
+// Whether a strain is as high as a cycle that began at a peak, or as low as one from a valley.
+spec fn is_back(strain: Int, cycle: Cycle, strains: [Strain]) -> Bool {
+  if not (cycle.from < cycle.to < strains.size) { return false }
+  first = strains[cycle.from]
+  if first > strains[cycle.to] { strain >= first } else { strain <= first }
+}
+
 spec fn nests(outer: Cycle, inner: Cycle) -> Bool {
   if outer.from < inner.from < outer.to { inner.to < outer.to } else { true }
 }

@@ -12,6 +12,23 @@ test "a shared cycle has its own account, and isn't added to its maneuvers'" {
   expect is_close(own.total.damage, 1e-6)
 }
 
+// The second at which a cycle's span ends, from the samples alone. The way back is followed until
+// it's at or past the cycle's first point, and then for as far as it goes on before it turns.
+fn span_end_of(cycle: Cycle, stresses: [Int]) -> Int {
+  (start, end) = (cycle.start / 1_000_000, cycle.end / 1_000_000)
+  if cycle.kind == :half { return end }
+
+  back = (stresses[start] - stresses[end]).sign()
+  var closing = end
+  while back * stresses[closing] < back * stresses[start] { closing += 1 }
+  for at in closing + 1..stresses.size {
+    if back * stresses[at] < back * stresses[closing] { break }
+    if stresses[at] != stresses[closing] { closing = at }
+  }
+
+  closing
+}
+
 // Each step is a second, with what the machine did in it and the stress at its end.
 test "each cycle is charged once, to just the maneuvers it spans" (
   first: (Activity, Small),
@@ -30,7 +47,7 @@ test "each cycle is charged once, to just the maneuvers it spans" (
   var expected = Map<List<Text>, F64>()
   for cycle in assessed.cycles {
     var names = List<Text>()
-    for (activity, _) in steps[cycle.start / 1_000_000..cycle.end / 1_000_000] {
+    for (activity, _) in steps[cycle.start / 1_000_000..span_end_of(cycle, stresses)] {
       names.push_unique(if activity == :gap { "(not logged)" } else { "{activity}" })
     }
 
