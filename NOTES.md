@@ -1,7 +1,6 @@
 # Notes
 
 ## Open questions about the spec
-- **When does a cycle span a maneuver?** Here, when the maneuver runs for any time between the cycle's two turning points. The way back, which closes a full cycle, isn't included. **That can change the chart's answer.** Take 20 identical days of a clean rise in Start, a level Run, a fall in Stop and a level Idle. Each full cycle is the fall from a peak to a valley, so Stop gets 97.5% of the damage and Start gets no bar, though they move the metal equally. The alternative is to include the way back, which would make all of those shared, and would move about 8% of the example's damage from maneuvers' own bars to shared ones. Its cost is that a loop usually closes between two samples, so a sample that's added along a rise could move a cycle to another bar.
 - **Is a sample with exactly a turning point's strain part of a steady rise?** Here it's a rest, and a rest isn't part of a cycle that starts or ends there. So adding one changes no cycle's size or damage, but it can take a maneuver out of a cycle's span, and move the cycle to another bar. No other sample along a rise or fall can. The alternative is to include rests, which would blame a standstill for the start that follows it, and an added sample could then add a maneuver.
 - **Who pays for a shared cycle?** Here, no single maneuver. Its damage goes to one shared bar for the set of maneuvers that it spans, since any split between them would be made up.
 - **What does the fatigue curve give?** Here, cycles to failure by stress *range*, and not by amplitude, which is half of it. The column has to be called `range_mpa`, so that a curve of amplitudes isn't read by mistake.
@@ -11,17 +10,18 @@
 1. Every retained turning point is in one full cycle, or else in the chain of half cycles. None is lost or used twice.
 2. Adding samples along a steady rise or fall never changes the counts.
 3. The cycles add up to all the rising and falling in the record, and its largest swing is always one of them.
-4. A cycle that spans several maneuvers is reported as shared, and no maneuver is blamed for a cycle that it had no part in.
+4. A cycle is charged to just the maneuvers that ran in its span, way back included, and is reported as shared if there are several. No maneuver is blamed for a cycle that it had no part in.
 5. Each cycle's damage is counted once: the bars add up to the total, and so does the heat map.
 6. A larger swing about the same mean never does less damage.
 7. Input that can't be trusted is refused, with its file and line. No row is skipped or guessed at.
+8. Neither the gate nor a sample strictly between its neighbors along a rise or fall changes a retained cycle's span or maneuvers.
 
 ## Other rules
 - The first and last samples are turning points, unless the strain never moves. Then there are no points and no cycles.
 - The record is counted as it stands, and not as a block that repeats. So "would last N such records" is a little hopeful where the half cycles do much of the damage.
 - Strain is rounded to a millionth of a microstrain, and time to a microsecond. Seconds past 4 billion may be off by some microseconds. A leap second is read as the second after it. Strain beyond 100% is refused, as is a blank or NaN. A jump in time is not a gap: the strain is taken to move steadily across it.
 - Zero strain is zero stress. Any stress that was there when the gauge was zeroed has to be added to the record.
-- The gate never drops a half cycle, or changes a larger cycle.
+- The gate never drops a half cycle, or changes a larger cycle. A point that it drops can still be a closing point.
 - The fatigue curve is straight between its points on log-log axes, and is extended past both ends. Going past the top gets a warning. Its rows may be in any order, but a larger range has to have fewer cycles.
 - With `--ultimate`, a compressive mean earns no credit, and a mean that reaches the ultimate strength is refused. The fatigue limit applies to the corrected range, but the chart shows the measured one.
 - The modulus has to be from 0.001 to 2000 GPa, which catches one that's given in MPa.

@@ -35,7 +35,11 @@ Times are seconds (`12.5`), timestamps (`2027-01-08T06:00:00`), or timestamps wi
 It exits with 1 if an input makes no sense, 2 if the command line is wrong or a file can't be read, and 3 if the output can't be written. A day at 100 samples a second takes about 3 seconds and 800 MB.
 
 ## Method
-Cycles are counted by the four-point method, and what never closes is counted in half cycles. Damage is added up by Miner's rule, as a fraction of the part's life. A cycle whose swing runs through several maneuvers is *shared*: it goes in one bar for that set of maneuvers, and in none of their own. A full cycle is charged by its swing from one turning point to the other, and not by the way back. So where one maneuver just undoes another, as a stop undoes a start, one of the two can get the damage of both. NOTES.md has that question, and the finer points.
+Cycles are counted by the four-point method, and what never closes is counted in half cycles. Damage is added up by Miner's rule, as a fraction of the part's life. NOTES.md has the finer points.
+
+A cycle is charged to the maneuvers that ran in its *span*. If there are several, it's *shared*: it goes in one bar for that set of maneuvers, and in none of their own. A half cycle's span runs from when the strain leaves its first turning point until it reaches its second. A full cycle is the whole loop, so its span runs on until the strain reaches its *closing point*, which is the next turning point that's at or past its first.
+
+That has a limit: the span takes in all of the rise or fall that closes the loop, even the part past the first point's strain. So a small cycle early in a long rise is shared with the maneuvers that finish the rise.
 
 ## What's proved, and what's tested
 The proofs start from the samples and the log entries that were read, and stop before anything is printed or drawn. They're about runs that give a result: that good input isn't refused is only tested.
@@ -44,9 +48,10 @@ Proved, for every record:
 - **Turning points.** Peaks and valleys take turns, from the first sample to the last. A point's times are just when the strain reached it and when it left.
 - **Counting.** Each turning point is in one full cycle or in two half cycles, and each end of the record is in one half cycle. Before the gate, the cycles add up to exactly the rising and falling from sample to sample, and one of them runs between the highest sample and the lowest.
 - **Pairing.** A full cycle is a closed loop within the swing around it, and cycles nest and never cross. The half cycles run from one end of the record to the other, and nothing more can close among them.
+- **Spans.** A full cycle's span ends just when the strain reaches its closing point, even one that the gate drops. A half cycle's ends at its second point.
 - **The gate.** It drops the full cycles that are under it, and nothing else. Every other point is still accounted for, and the numbers of retained and dropped points are right.
-- **A steady rise or fall.** Adding a sample along one changes neither the strains of the turning points nor how they're paired. If it's strictly between its neighbors, or equal to both, it also changes no cycle's times, maneuvers or damage. One that equals just one neighbor may lengthen a rest at a turning point, and so shorten a cycle's span.
-- **The log.** Every moment of the record has one maneuver: the one that the log gives, or "(not logged)" if it gives none. Each cycle is charged to at least one maneuver, and to just those that ran between its two turning points.
+- **A steady rise or fall.** Adding a sample along one changes neither the strains of the turning points nor how they're paired. If it's strictly between its neighbors, or equal to both, it also changes no cycle's times, span, maneuvers or damage. One that equals just one neighbor may lengthen a rest at a turning point, and so shorten a cycle's span.
+- **The log.** Every moment of the record has one maneuver: the one that the log gives, or "(not logged)" if it gives none. Each cycle is charged to at least one maneuver, and to just those that ran in its span.
 - **Bars and cells.** Each cycle is in just one row of the summary, one bar and one cell of the heat map. A row's or a cell's damage is the sum of its own cycles', and a bar's is the sum of its rows'. That a cycle lies within its cell's edges is only tested.
 - **Damage.** A cycle's damage is what the curve gives for its corrected range, or half of that for a half cycle. The total is the sum of the cycles'.
 - **The worst.** The summary's rows are in order of damage, and so are the highlighted cycles. No cycle is passed over for one that does less damage. That none is highlighted twice is only tested.

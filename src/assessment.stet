@@ -12,8 +12,8 @@ import ./turning { Point }
 pub data Method { curve: Curve, modulus: F64, ultimate: F64? = none, gate: F64 = 0.0 }
 
 // `start` is when the strain left the cycle's first turning point, and `end` is when it reached the
-// second. Its span runs from `start` to `span_end`, and takes in a full cycle's way back. `damage` is
-// a fraction of the part's life.
+// second. Its span runs from `start` to `span_end`, and takes in a full cycle's way back. `damage`
+// is a fraction of the part's life.
 pub data Cycle {
   kind: Kind,
   start: Time,
@@ -139,18 +139,19 @@ fn retained_cycles(count: Count, timeline: Timeline, method: Method) -> List<Cyc
     mean = method.stress(first.strain + second.strain) / 2.0
     equivalent_range =
       method.equivalent_range(range, mean) else fail Unassessable.mean_reaches_ultimate(first.left)
+    span_end = count.points[counted.span_end].reached
     cycles.push(Cycle {
       kind: counted.kind,
       start: first.left,
       end: second.reached,
-      span_end: second.reached,
+      span_end,
       from: method.stress(first.strain),
       to: method.stress(second.strain),
       range,
       mean,
       equivalent_range,
       damage: method.curve.damage(equivalent_range) * counted.kind.cycles(),
-      maneuvers: timeline.maneuvers_between(first.left, second.reached),
+      maneuvers: timeline.maneuvers_between(first.left, span_end),
     })
 
     // The points are in order of time, so a cycle's times pick out just its own two.
@@ -198,10 +199,13 @@ spec fn describes(cycle: Cycle, counted: rainflow.Cycle, points: [Point], method
     and identical(cycle.damage, method.curve.damage(corrected) * cycle.kind.cycles())
 }
 
-// Whether it's when the strain reached a full cycle's closing point, or a half cycle's second point.
+// Whether it's when the strain reached a full cycle's closing point, or a half cycle's second
+// point.
 spec fn is_span_end(time: Time, counted: rainflow.Cycle, points: [Point]) -> Bool {
   strains = points.map(point => point.strain)
-  any at, point in points { time == point.reached and rainflow.ends_span(at, counted, strains) }
+  any at, point in points {
+    time == point.reached and rainflow.ends_span(at, counted, strains)
+  }
 }
 
 spec fn is_fairly_charged(cycle: Cycle, timeline: Timeline) -> Bool {

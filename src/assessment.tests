@@ -20,9 +20,19 @@ test "the modulus turns strain into stress" {
     == ["half -100 to 200 (not logged)"]
 }
 
-test "a cycle spans the maneuvers between its turning points" {
+test "a full cycle spans all of the rise that closes it, even past its first point's strain" {
   expect assess_plain([0, 50, 20, 60, 90], "0,2,Start\n2,3,Load\n3,4,Run\n").outline()
-    == ["half 0 to 90 Start+Load+Run", "full 50 to 20 Start"]
+    == ["half 0 to 90 Start+Load+Run", "full 50 to 20 Start+Load+Run"]
+}
+
+test "nested cycles may close at one point, and a span stops there" {
+  log = "0,2,Start\n2,4,Run\n4,5,Load\n5,6,Stop\n"
+  expect assess_plain([0, 80, 20, 60, 40, 90, 10], log).outline() == [
+    "half 0 to 90 Start+Run+Load",
+    "full 80 to 20 Start+Run+Load",
+    "full 60 to 40 Run+Load",
+    "half 90 to 10 Stop",
+  ]
 }
 
 test "resting at a turning point doesn't share the blame" {

@@ -3,7 +3,7 @@ import ./curve
 import ./fixtures { assess_busy, assess_plain, assess_with, cubic_curve, is_close }
 
 test "a shared cycle has its own bar, to the same scale" {
-  assessed = assess_plain([0, 150, 50, 200], "0,2,Start\n2,3,Run\n")
+  assessed = assess_plain([0, 150, 50, 200], "0,1,Start\n1,3,Run\n")
   accounts = tally.accounts(assessed.cycles)
   drawn = Html.join(panel(assessed, accounts, 542.0).shapes)
   for words in [
@@ -11,13 +11,13 @@ test "a shared cycle has its own bar, to the same scale" {
     "Shared between maneuvers: 80.0%",
     "Shared: Start + Run. Cycles: 0.5.",
     `width="200" height="15" fill="#52606d"`,
-    `width="50" height="15" fill="#9fb3c8"`,
+    `width="50" height="15" fill="#5b4fc4"`,
   ] {
     expect drawn.text().contains(words)
   }
 
   expect verdict(assessed, accounts)
-    == "Start does the most damage on its own, at 20.0%. Cycles that span several maneuvers do 80.0%."
+    == "Run does the most damage on its own, at 20.0%. Cycles that span several maneuvers do 80.0%."
 }
 
 test "the verdict names the maneuver whose own cycles do the most damage" {

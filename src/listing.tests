@@ -7,13 +7,13 @@ fn rows_of(assessed: Assessment) -> List<List<Text>> {
 }
 
 test "each cycle has a row, in order of its start" {
-  var rows = rows_of(assess_plain([-100, 50, -50, 100], "0,2,\"Start, cold\"\n2,3,Run\n"))
+  var rows = rows_of(assess_plain([-100, 50, -50, 100], "0,1,Idle\n1,3,\"Start, cold\"\n"))
   expect is_close(rows[1][7].to_float() else 0.0, 4e-6)
   expect is_close(rows[2][7].to_float() else 0.0, 1e-6)
   for edit row in rows { _ = row.remove(7) }
   expect rows.map(row => row.join("|")) == [
     "start|end|count|from_mpa|to_mpa|range_mpa|mean_mpa|shared|maneuvers",
-    "0|3|0.5|-100|100|200|0|yes|Start, cold + Run",
+    "0|3|0.5|-100|100|200|0|yes|Idle + Start, cold",
     "1|2|1|50|-50|100|0|no|Start, cold",
   ]
 }
@@ -34,8 +34,7 @@ test "no cycle is left out, and each that spans several maneuvers is marked as s
       == [cycle.kind.cycles(), cycle.from, cycle.to, cycle.range, cycle.mean, cycle.damage]
 
     // The log moves on to the next name every 5 seconds.
-    (start, end) =
-      (row[0].to_int() else panic("it's a time"), row[1].to_int() else panic("it's a time"))
+    (start, end) = (row[0].to_int() else panic("it's a time"), cycle.span_end / 1_000_000)
     names = Set.of(List.filled_by(end - start, second => "M{(start + second) / 5 % 5}")).keys()
     expect row[9] == names.sorted().join(" + ")
     expect row[8] == if names.size == 1 { "no" } else { "yes" }

@@ -11,8 +11,9 @@ pub table Kind | halves: Int {
 
 pub fn Kind.cycles(self) -> F64 { F64(@halves) / 2.0 }
 
-// `from` and `to` are positions in the list of turning points.
-pub data Cycle { from: Size, to: Size, kind: Kind }
+// These are positions in the list of turning points. `span_end` is a full cycle's closing point,
+// and a half cycle's `to`.
+pub data Cycle { from: Size, to: Size, span_end: Size, kind: Kind }
 
 // Returns the full cycles in the order in which they closed, and then the half cycles.
 pub fn count(strains: [Strain]) -> List<Cycle> {
@@ -34,6 +35,11 @@ pub fn count(strains: [Strain]) -> List<Cycle> {
   // cycle's second point, and then goes back at least as far as its first.
   claim every cycle in result {
     if cycle.kind == :full { is_entered(cycle, strains) and is_closed(cycle, strains) }
+  }
+
+  // A full cycle's span ends at its closing point, and a half cycle's at its second point.
+  claim if alternates(strains) {
+    every cycle in result { ends_span(cycle.span_end, cycle, strains) }
   }
 
   // Cycles nest: one that starts inside another also ends inside it.
@@ -77,8 +83,9 @@ pub fn count(strains: [Strain]) -> List<Cycle> {
 
     invariant are_nested_loops(closed, strains) and is_residue(open, next - 1, strains)
     invariant every cycle in closed { cycle.to < next - 1 and is_clear_of_all(cycle, open) }
+    invariant have_span_ends(closed, open, strains)
 
-    var latest = Cycle { from: next - 1, to: next, kind: :half }
+    var latest = Cycle { from: next - 1, to: next, span_end: next, kind: :half }
     while open.size >= 2 and closes(open[open.size - 2], latest, strains) {
       invariant latest.from < latest.to and latest.to == next and latest.kind == :half
       invariant every point in 0..strains.size {
@@ -99,9 +106,12 @@ pub fn count(strains: [Strain]) -> List<Cycle> {
         cycle.to < next and is_clear_of_all(cycle, open) and is_clear_of(cycle, latest)
       }
 
+      invariant have_span_ends(closed, open, strains) and latest.span_end == next
+      invariant if alternates(strains) { could_not_close_sooner(open, latest, strains) }
+
       inner = open.pop() else panic("there are two open swings")
       outer = open.pop() else panic("there are two open swings")
-      closed.push(Cycle { ..inner, kind: :full })
+      closed.push(Cycle { ..inner, span_end: next, kind: :full })
       latest.from = outer.from
     }
 

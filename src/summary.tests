@@ -1,14 +1,14 @@
 import ./fixtures { assess_busy, assess_plain }
 
 test "the summary lists each account, the worst first" {
-  expect text(assess_plain([0, 150, 50, 200], "0,2,Start\n2,3,Run\n")) == """
+  expect text(assess_plain([0, 150, 50, 200], "0,1,Start\n1,3,Run\n")) == """
     This record of 3 s uses 0.0005% of the fatigue life, which would last 200,000 such records.
     4 samples give 4 turning points, in 1 full cycle and 1 half cycle.
     Miner's rule, with a modulus of 1000 GPa and no correction for mean stress.
 
     Share  Damage  Cycles  Maneuver
     80.0%    4e-6     0.5  Shared: Start + Run
-    20.0%    1e-6       1  Start
+    20.0%    1e-6       1  Run
 
     """
 }

@@ -4,11 +4,11 @@ type Small = Int where -9 <= it <= 9
 type Activity = pump | generate | idle | gap
 
 test "a shared cycle has its own account, and isn't added to its maneuvers'" {
-  assessed = assess_plain([0, 150, 50, 200], "0,2,Start\n2,3,Run\n")
+  assessed = assess_plain([0, 150, 50, 200], "0,1,Start\n1,3,Run\n")
   [shared, own] = accounts(assessed.cycles) else panic("there are two accounts")
   expect shared.is_shared() and shared.maneuvers == [0, 1] and shared.total.cycles == 0.5
   expect is_close(shared.total.damage, 4e-6)
-  expect not own.is_shared() and own.maneuvers == [0] and own.total.cycles == 1.0
+  expect not own.is_shared() and own.maneuvers == [1] and own.total.cycles == 1.0
   expect is_close(own.total.damage, 1e-6)
 }
 

@@ -5,6 +5,9 @@ part of assessment
 spec fn is_sound(count: Count) -> Bool {
   turning.are_in_order(count.points)
     and (every counted in count.cycles { counted.from < counted.to < count.points.size })
+    and (every counted in count.cycles {
+      rainflow.ends_span(counted.span_end, counted, count.points.map(point => point.strain))
+    })
     and (every at in 0..count.points.size {
       halves_of(count.cycles, at) == rainflow.neighbors(at, count.points.size)
     })

@@ -28,6 +28,28 @@ spec fn is_chain(swings: [Cycle], end: Int) -> Bool {
     and (if swings.size == 0 { end == 0 } else { swings[0].from == 0 })
 }
 
+spec fn have_span_ends(closed: [Cycle], open: [Cycle], strains: [Strain]) -> Bool {
+  (every swing in open { swing.span_end == swing.to })
+    and if alternates(strains) {
+      every cycle in closed { ends_span(cycle.span_end, cycle, strains) }
+    } else {
+      true
+    }
+}
+
+// If the last open swing lies within the one before it, no point inside `latest` is back at its
+// start.
+spec fn could_not_close_sooner(open: [Cycle], latest: Cycle, strains: [Strain]) -> Bool {
+  if open.size < 2 { return true }
+  (outer, inner) = (open[open.size - 2], open[open.size - 1])
+  if not (outer.from < inner.from < inner.to and inner.to < latest.to < strains.size) {
+    return true
+  }
+
+  not is_between(strains[outer.from], strains[inner.to], strains[inner.from])
+    or every at in inner.to + 1..latest.to { not is_back(strains[at], inner, strains) }
+}
+
 // Whether a cycle is wholly inside a swing, or wholly outside it.
 spec fn is_clear_of(cycle: Cycle, swing: Cycle) -> Bool {
   cycle.to < swing.from
