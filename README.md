@@ -32,6 +32,8 @@ Times are seconds (`12.5`), timestamps (`2027-01-08T06:00:00`), or timestamps wi
 | `--gate MPA` | Drops full cycles with a smaller range, as noise. By default none are dropped. |
 | `--worst N` | How many cycles the chart highlights. The default is 5. |
 
+In the list of cycles, `start` is when the strain left a cycle's first turning point, `end` is when it reached the second, and `span_end` is when its span ended (see Method).
+
 It exits with 1 if an input makes no sense, 2 if the command line is wrong or a file can't be read, and 3 if the output can't be written. A day at 100 samples a second takes about 3 seconds and 800 MB.
 
 ## Method

@@ -8,13 +8,13 @@ pub fn write<E>(assessed: Assessment, add: fn([u8]) fails E) fails E {
   clock = assessed.record.clock
   var writer = csv.Writer.for_people(',', line_ending: :lf)
   writer.write_row([
-    "start", "end", "count", "from_mpa", "to_mpa", "range_mpa", "mean_mpa", "damage", "shared",
-    "maneuvers",
+    "start", "end", "span_end", "count", "from_mpa", "to_mpa", "range_mpa", "mean_mpa", "damage",
+    "shared", "maneuvers",
   ])
   add(writer.take_text())
 
   for cycle in assessed.cycles {
-    for at in [cycle.start, cycle.end] { writer.write_cell(clock.format(at)) }
+    for at in [cycle.start, cycle.end, cycle.span_end] { writer.write_cell(clock.format(at)) }
     for number in [
       cycle.kind.cycles(),
       cycle.from,

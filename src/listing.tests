@@ -8,18 +8,18 @@ fn rows_of(assessed: Assessment) -> List<List<Text>> {
 
 test "each cycle has a row, in order of its start" {
   var rows = rows_of(assess_plain([-100, 50, -50, 100], "0,1,Idle\n1,3,\"Start, cold\"\n"))
-  expect is_close(rows[1][7].to_float() else 0.0, 4e-6)
-  expect is_close(rows[2][7].to_float() else 0.0, 1e-6)
-  for edit row in rows { _ = row.remove(7) }
+  expect is_close(rows[1][8].to_float() else 0.0, 4e-6)
+  expect is_close(rows[2][8].to_float() else 0.0, 1e-6)
+  for edit row in rows { _ = row.remove(8) }
   expect rows.map(row => row.join("|")) == [
-    "start|end|count|from_mpa|to_mpa|range_mpa|mean_mpa|shared|maneuvers",
-    "0|3|0.5|-100|100|200|0|yes|Idle + Start, cold",
-    "1|2|1|50|-50|100|0|no|Start, cold",
+    "start|end|span_end|count|from_mpa|to_mpa|range_mpa|mean_mpa|shared|maneuvers",
+    "0|3|3|0.5|-100|100|200|0|yes|Idle + Start, cold",
+    "1|2|3|1|50|-50|100|0|no|Start, cold",
   ]
 }
 
 test "a spreadsheet won't run a maneuver's name" {
-  expect rows_of(assess_plain([0, 1], "0,1,=1+1\n"))[1][9] == "'=1+1"
+  expect rows_of(assess_plain([0, 1], "0,1,=1+1\n"))[1][10] == "'=1+1"
 }
 
 test "no cycle is left out, and each that spans several maneuvers is marked as shared" {
@@ -30,14 +30,15 @@ test "no cycle is left out, and each that spans several maneuvers is marked as s
   expect assessed.cycles.any(cycle => cycle.maneuvers.size > 2)
   for at, cycle in assessed.cycles {
     row = rows[at + 1]
-    expect row[2..8].filter_map(cell => cell.to_float())
+    expect row[3..9].filter_map(cell => cell.to_float())
       == [cycle.kind.cycles(), cycle.from, cycle.to, cycle.range, cycle.mean, cycle.damage]
 
     // The log moves on to the next name every 5 seconds.
-    (start, end) = (row[0].to_int() else panic("it's a time"), cycle.span_end / 1_000_000)
+    (start, end) =
+      (row[0].to_int() else panic("it's a time"), row[2].to_int() else panic("it's a time"))
     names = Set.of(List.filled_by(end - start, second => "M{(start + second) / 5 % 5}")).keys()
-    expect row[9] == names.sorted().join(" + ")
-    expect row[8] == if names.size == 1 { "no" } else { "yes" }
+    expect row[10] == names.sorted().join(" + ")
+    expect row[9] == if names.size == 1 { "no" } else { "yes" }
   }
 }
 
@@ -65,6 +66,6 @@ test "two cycles' maneuvers are written alike only if they're the same" {
     spanned = assessed.timeline.names
     owner = wording.owner(assessed.timeline, assessed.cycles[0].maneuvers)
     expect by_owner.get_or_insert(owner, spanned) == spanned
-    expect by_cell.get_or_insert(rows_of(assessed)[1][9], spanned) == spanned
+    expect by_cell.get_or_insert(rows_of(assessed)[1][10], spanned) == spanned
   }
 }

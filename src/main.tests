@@ -1,4 +1,5 @@
 // These tests run the real main on a simulated machine.
+import csv
 import server/scenarios {
   CommandResult, check_all_or_nothing, main_host, read_file, run_command, write_file,
 }
@@ -130,6 +131,33 @@ test "a way back that runs into unlogged time is shared with it" with scenarios 
        1.2%    1.25e-7       1  Shared: Pumping + (not logged)
 
       """
+  })
+}
+
+test "the list of cycles says where each span ends" with scenarios {
+  with_inputs(() => {
+    result = run_on(
+      "0,0\n2,1000\n4,500\n6,1100\n8,1200\n20,1500\n",
+      "0,10,Start\n10,20,Load\n",
+      "--format cycles",
+    )
+    expect result.exit_code == 0
+    expect result.stdout == """
+      start,end,span_end,count,from_mpa,to_mpa,range_mpa,mean_mpa,damage,shared,maneuvers
+      0,20,20,0.5,0,300,300,150,0.000013500000000000055,yes,"Start + Load"
+      2,4,20,1,200,100,100,150,0.0000010000000000000004,yes,"Start + Load"
+
+      """
+  })
+}
+
+test "a span's end is written on the record's clock" with scenarios {
+  with_inputs(() => {
+    (at, zone) = ("2027-01-08T06:00", each("", "Z"))
+    rows = "{at}:00{zone},0\n{at}:01{zone},750\n{at}:02{zone},250\n{at}:03{zone},1000\n"
+    result = run_on(rows, "{at}:00{zone},{at}:03{zone},Start\n", "--format cycles")
+    expect csv.rows(result.stdout, ',')[2][..3].join(" ")
+      == "{at}:01{zone} {at}:02{zone} {at}:03{zone}"
   })
 }
 

@@ -14,6 +14,6 @@ grep -q '8,634,000 samples' chart.svg
 # A full cycle accounts for two turning points, and a chain of n half cycles for n + 1.
 run -f summary -o summary.txt
 points=$(sed -n 's/.* give \(.*\) turning points.*/\1/p' summary.txt | tr -d ,)
-accounted=$(run -f cycles | tr -d '"' | awk -F, 'NR > 1 { n += 2 * $3 } END { printf "%d", n + 1 }')
+accounted=$(run -f cycles | tr -d '"' | awk -F, 'NR > 1 { n += 2 * $4 } END { printf "%d", n + 1 }')
 [ "$points" -gt 1000000 ]
 [ "$points" = "$accounted" ] || { echo "$points turning points, but $accounted in cycles"; exit 1; }
