@@ -7,6 +7,7 @@ import ./wording
 
 const red = svg.hex(0xd7263d)
 const pale_red = svg.hex(0xf2a6af)
+const way_back_color = svg.ink
 const context_color = svg.hex(0xaab4bf)
 
 // The worst comes first, and of equals the earliest. A harmless cycle is never picked.
@@ -27,12 +28,13 @@ pub fn pick(cycles: [Cycle], most: Size) -> List<Cycle> {
   order.first_items(most).map(at => cycles[at])
 }
 
-// The positions of the samples at which a cycle starts and ends.
-fn positions(assessed: Assessment, cycle: Cycle) -> (Int, Int) {
+// The positions of the samples at which a cycle starts and ends, and at which its span ends.
+fn positions(assessed: Assessment, cycle: Cycle) -> (Int, Int, Int) {
   samples = assessed.record.samples
   (
     samples.partition_point(sample => sample.time < cycle.start),
     samples.partition_point(sample => sample.time < cycle.end),
+    samples.partition_point(sample => sample.time < cycle.span_end),
   )
 }
 
@@ -79,18 +81,29 @@ const card_height = 196.0
 
 pub fn panel(assessed: Assessment, picked: [Cycle], width: F64) -> Panel {
   card_width = (width + card_gap) / F64(cards_across) - card_gap
-  var shapes: List<Html> = [svg.text(0.0, 14.0, "The worst cycles, close up", :heading)]
+  var shapes: List<Html> = [
+    svg.text(0.0, 14.0, "The worst cycles, close up", :heading),
+    svg.text(
+      0.0,
+      32.0,
+      "The swing out is red, and a full cycle's way back is black. A cycle is charged to the maneuvers under both.",
+      :note,
+    ),
+  ]
   for at, cycle in picked {
     x = F64(at % cards_across) * (card_width + card_gap)
-    y = 28.0 + F64(at / cards_across) * (card_height + card_gap)
+    y = 46.0 + F64(at / cards_across) * (card_height + card_gap)
     shapes.push(card(assessed, cycle, at + 1, card_width).placed_at(x, y))
   }
 
-  Panel { height: 8.0 + F64(picked.size.ceil_div(cards_across)) * (card_height + card_gap), shapes }
+  Panel {
+    height: 26.0 + F64(picked.size.ceil_div(cards_across)) * (card_height + card_gap),
+    shapes,
+  }
 }
 
 fn card(assessed: Assessment, cycle: Cycle, rank: Int, width: F64) -> Panel {
-  (first, last) = positions(assessed, cycle)
+  (first, second, last) = positions(assessed, cycle)
   context = max((last - first) / 8, 10)
   all = assessed.record.samples
   samples = all[max(first - context, 0)..min(last + 1 + context, all.size)]
@@ -105,7 +118,7 @@ fn card(assessed: Assessment, cycle: Cycle, rank: Int, width: F64) -> Panel {
     owner
   }
 
-  size = "{wording.rounded(cycle.range)} MPa {cycle.kind.name} cycle, over {wording.duration(cycle.end - cycle.start)}"
+  size = "{wording.rounded(cycle.range)} MPa {cycle.kind.name} cycle, over {wording.duration(cycle.span_end - cycle.start)}"
   var shapes = badge(8.5, 9.0, rank)
   shapes.append([
     svg.text(23.0, 13.0, "{share} of the damage", :strong),
@@ -121,7 +134,11 @@ fn card(assessed: Assessment, cycle: Cycle, rank: Int, width: F64) -> Panel {
   ])
   shapes.append(close_up.grid())
   shapes.push(close_up.line(assessed, samples, context_color, 1.0))
-  shapes.push(close_up.line(assessed, all[first..last + 1], red, 1.2))
+  if cycle.kind == :full {
+    shapes.push(close_up.line(assessed, all[second..last + 1], way_back_color, 1.2))
+  }
+
+  shapes.push(close_up.line(assessed, all[first..second + 1], red, 1.2))
   shapes.append(turning_points(cycle, close_up))
   shapes.append(close_up.band(assessed))
   Panel { height: card_height, shapes: [svg.with_tip(owner, shapes)] }

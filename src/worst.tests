@@ -33,7 +33,7 @@ test "a highlight runs from one turning point to the other" {
 test "a close-up says how bad its cycle is, and whose" {
   assessed = assess_plain([0, 150, 50, 200], "0,2,Start\n2,3,Run\n")
   drawn = Html.join(panel(assessed, pick(assessed.cycles, 5), 1200.0).shapes)
-  for words in ["80.0% of the damage", "Shared by 2 maneuvers", "100 MPa full cycle, over 1 s"] {
+  for words in ["80.0% of the damage", "Shared by 2 maneuvers", "100 MPa full cycle, over 2 s"] {
     expect drawn.text().contains(words)
   }
 }
@@ -45,12 +45,48 @@ test "a close-up says how many maneuvers share its cycle" {
     and drawn.text().contains("Shared: Start + Load + Run")
 }
 
+// The x of each point, for each line in this color.
+fn xs_of_lines(drawn: Html, color: Str) -> List<List<Text>> {
+  drawn.text()
+    .lines()
+    .filter(shape => shape.contains("stroke=\"{color}\""))
+    .map(line => line.split('"').list()[1].words().map(point => "{point.cut(',').0}"))
+}
+
 test "a close-up has its cycle in red, from one turning point right to the other" {
   assessed = assess_plain([10, 0, 40, 100, 90])
   drawn = Html.join(card(assessed, pick(assessed.cycles, 1)[0], 1, 436.0).shapes)
-  [line] = drawn.text().lines().filter(shape => shape.contains("stroke=\"{red}\""))
-    else panic("there's one red line")
 
-  // A second is 100 pixels, from x = 32.
-  expect line.split('"').list()[1].words().map(point => point.cut(',').0) == ["132", "232", "332"]
+  // A second is 100 pixels, from x = 32. A half cycle has no way back.
+  expect xs_of_lines(drawn, "{red}") == [["132", "232", "332"]]
+  expect xs_of_lines(drawn, "{way_back_color}").is_empty()
+}
+
+test "a close-up has a full cycle's way back in another color, up to a rest at its closing point" {
+  assessed = assess_plain([0, 95, 5, 50, 100, 100])
+  drawn = Html.join(card(assessed, pick(assessed.cycles, 1)[0], 1, 536.0).shapes)
+  expect xs_of_lines(drawn, "{red}") == [["132", "232"]]
+  expect xs_of_lines(drawn, "{way_back_color}") == [["232", "332", "432"]]
+  expect drawn.text().contains("90 MPa full cycle, over 3 s")
+}
+
+test "a close-up shows all of a long way back, with each maneuver under it" {
+  stresses = [0, 95] + List.filled_by(96, at => 5 + at) + List.filled(50, 100)
+  log = "0,2,Stop\n2,96,Idle\n96,97,Start\n97,140,Run\n140,147,Later\n"
+  assessed = assess_plain(stresses, log)
+  drawn = Html.join(card(assessed, pick(assessed.cycles, 1)[0], 1, 472.0).shapes)
+
+  // With its context, it shows 109 seconds, at 4 pixels each from x = 32.
+  [way_back] = xs_of_lines(drawn, "{way_back_color}") else panic("there's one way back")
+  expect way_back == List.filled_by(96, at => "{40 + 4 * at}")
+  for words in [
+    "Shared: Stop + Idle + Start<",
+    "<title>Stop</title>\n<rect x=\"32\"",
+    "<title>Idle</title>\n<rect x=\"40\"",
+    "<title>Start</title>\n<rect x=\"416\"",
+  ] {
+    expect drawn.text().contains(words)
+  }
+
+  expect not drawn.text().contains("Later")
 }
