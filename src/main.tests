@@ -205,6 +205,48 @@ test "bad input is refused with its file and line, and nothing is saved" with sc
   })
 }
 
+test "a record that reaches the ultimate strength is refused, in every format" with scenarios {
+  (rows, place) = each(
+    ("0,0\n1,5000\n2,0\n", "at time 1, the stress of 1000 MPa"),
+    ("0,0\n1,4000\n2,-4000\n", "at time 1, the stress of 800 MPa"),
+    ("0,0\n0.5,4000.25\n1,5000\n2,0\n", "at time 0.5, the stress of 800.05 MPa"),
+    ("0,4500\n2,4500\n", "at time 0, the stress of 900 MPa"),
+  )
+  options = "--format {each("chart", "summary", "cycles")} --ultimate 800{each("", " -o out")}"
+  with_inputs(() => {
+    expect run_on(rows, "0,2,Load rejection\n", options)
+      == refusal(1, "strain: {place} reaches the ultimate strength of 800 MPa")
+    expect read_file("out") is none
+  })
+}
+
+// In floating point, this strain times this modulus is 210.29999999999998.
+test "rounding doesn't let a stress of exactly the strength through" with scenarios {
+  with_inputs(() => {
+    expect run_on("0,0\n2,3000\n", "0,2,Start\n", "--modulus 70.1 --ultimate 210.3") == refusal(
+      1,
+      "strain: at time 2, the stress of 210.3 MPa reaches the ultimate strength of 210.3 MPa",
+    )
+  })
+}
+
+test "tension just under the strength is given a life, and so is any compression" with scenarios {
+  with_inputs(() => {
+    result =
+      run_on("0,0\n1,3995\n2,-4500\n", "0,2,Load rejection\n", "--format summary --ultimate 800")
+    expect result.exit_code == 0
+    expect result.stdout == """
+      This record of 2 s uses 0.448% of the fatigue life, which would last 223 such records.
+      3 samples give 3 turning points, in 0 full cycles and 2 half cycles.
+      Miner's rule, with a modulus of 200 GPa and Goodman's correction for an ultimate strength of 800 MPa.
+
+       Share   Damage  Cycles  Maneuver
+      100.0%  0.00448       1  Load rejection
+
+      """
+  })
+}
+
 test "a wrong command line, or a file that can't be used, has its own exit code" with scenarios {
   with_inputs(() => {
     expect run_command("strain log missing") == refusal(2, "missing: no such file or folder")
