@@ -45,6 +45,11 @@ pub fn assess(take record: Record, take timeline: Timeline, take method: Method)
   spec points = whole.points
   proved require timeline.covers(record.start(), record.end())
 
+  // No life is given for a part that has broken.
+  claim if succeeds and (old method).ultimate is some(ultimate) {
+    every sample in (old record).samples { not ((old method).stress(sample.strain) >= ultimate) }
+  }
+
   // A turning point that's retained is in one full cycle or in two half cycles, or in one half
   // cycle if it's an end of the record. Only the points of a full cycle under the gate aren't
   // retained.

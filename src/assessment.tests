@@ -79,6 +79,35 @@ test "a larger swing or a higher mean never does less damage, with Goodman's rul
   expect swing_damage(plain, mean, amplitude) <= damage
 }
 
+type Tenths = Int where 1 <= it <= 20_000
+type Nudge = Int where -1 <= it <= 1
+
+// The model works in whole ten-thousandths of an MPa, so it doesn't round. The strength is at one
+// of the stresses that a sample may have, or right beside it.
+test "a record is refused just if a sample reaches the strength" (
+  first: Small,
+  rest: List<Small>,
+  level: Small,
+  modulus: Tenths,
+  nudge: Nudge,
+  gate: Strength,
+) {
+  microstrains = ([first, first] + rest).map(strain => 100 * strain)
+  strength = max(100 * level * modulus + nudge, 1)
+  method = Method {
+    ..cubic_method(),
+    modulus: F64.from_decimal(modulus, -1),
+    ultimate: F64.from_decimal(strength, -4),
+    gate: F64(gate),
+  }
+
+  if microstrains.any(strain => strain * modulus >= strength) {
+    expect assess_with(method, microstrains) fails _
+  } else {
+    expect assess_with(method, microstrains) succeeds
+  }
+}
+
 type Halvings = Int where 1 <= it <= 53
 
 // The proof about Goodman's rule leaves out the last millionth.
