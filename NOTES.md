@@ -4,7 +4,6 @@
 - **Is a sample with exactly a turning point's strain part of a steady rise?** Here it's a rest, and a rest isn't part of a cycle that starts or ends there. So adding one changes no cycle's size or damage, but it can take a maneuver out of a cycle's span, and move the cycle to another bar. No other sample along a rise or fall can. The alternative is to include rests, which would blame a standstill for the start that follows it, and an added sample could then add a maneuver.
 - **Who pays for a shared cycle?** Here, no single maneuver. Its damage goes to one shared bar for the set of maneuvers that it spans, since any split between them would be made up.
 - **What does the fatigue curve give?** Here, cycles to failure by stress *range*, and not by amplitude, which is half of it. The column has to be called `range_mpa`, so that a curve of amplitudes isn't read by mistake.
-- **Should a peak above the ultimate strength be refused?** Here, `--ultimate` only refuses a cycle whose mean reaches it. A swing from 0 to 900 MPa at a strength of 800 is given a life, with a warning only if it's past the top of the curve. The alternative is to refuse it or warn of it, since the part would have broken.
 
 ## Rules that must always hold
 1. Every retained turning point is in one full cycle, or else in the chain of half cycles. None is lost or used twice.
@@ -15,6 +14,7 @@
 6. A larger swing about the same mean never does less damage.
 7. Input that can't be trusted is refused, with its file and line. No row is skipped or guessed at.
 8. Neither the gate nor a sample strictly between its neighbors along a rise or fall changes a retained cycle's span or maneuvers.
+9. No life is given for a record that reaches the stated ultimate strength.
 
 ## Other rules
 - The first and last samples are turning points, unless the strain never moves. Then there are no points and no cycles.
@@ -23,7 +23,8 @@
 - Zero strain is zero stress. Any stress that was there when the gauge was zeroed has to be added to the record.
 - The gate never drops a half cycle, or changes a larger cycle. A point that it drops can still be a closing point.
 - The fatigue curve is straight between its points on log-log axes, and is extended past both ends. Going past the top gets a warning. Its rows may be in any order, but a larger range has to have fewer cycles.
-- With `--ultimate`, a compressive mean earns no credit, and a mean that reaches the ultimate strength is refused. The fatigue limit applies to the corrected range, but the chart shows the measured one.
+- With `--ultimate`, a compressive mean earns no credit. The fatigue limit applies to the corrected range, but the chart shows the measured one.
+- A stress within one part in 10^15 of the ultimate strength counts as reaching it, so that rounding can't let one that's exactly the strength through.
 - The modulus has to be from 0.001 to 2000 GPa, which catches one that's given in MPa.
 - Log entries may be in any order, and those outside the record are left out. Names that differ only in case are one maneuver.
 - The names of a cycle's maneuvers are joined with " + ". A name that has such a + of its own, or starts with a quote, is put in quotes.

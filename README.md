@@ -28,13 +28,13 @@ Times are seconds (`12.5`), timestamps (`2027-01-08T06:00:00`), or timestamps wi
 | `-o`, `--out FILE` | Saves the output instead of printing it. |
 | `-f`, `--format` | `chart` (the default), `summary` as text, or `cycles` for every cycle as CSV. |
 | `--modulus GPA` | Young's modulus, which turns strain into stress. The default is 200, for steel. |
-| `--ultimate MPA` | The ultimate strength. With it, a tensile mean stress adds damage, by Goodman's rule. |
+| `--ultimate MPA` | The ultimate strength. With it, a tensile mean stress adds damage, by Goodman's rule. A record is refused if any sample's tensile stress is at or above it, since the part has broken. Compression is never refused for its size. |
 | `--gate MPA` | Drops full cycles with a smaller range, as noise. By default none are dropped. |
 | `--worst N` | How many cycles the chart highlights. The default is 5. |
 
 In the list of cycles, `start` is when the strain left a cycle's first turning point, `end` is when it reached the second, and `span_end` is when its span ended (see Method).
 
-It exits with 1 if an input makes no sense, 2 if the command line is wrong or a file can't be read, and 3 if the output can't be written. A day at 100 samples a second takes about 3 seconds and 800 MB.
+It exits with 1 if an input makes no sense or the record reaches the ultimate strength, 2 if the command line is wrong or a file can't be read, and 3 if the output can't be written. A day at 100 samples a second takes about 3 seconds and 800 MB.
 
 ## Method
 Cycles are counted by the four-point method, and what never closes is counted in half cycles. Damage is added up by Miner's rule, as a fraction of the part's life. NOTES.md has the finer points.
@@ -57,6 +57,7 @@ Proved, for every record:
 - **Bars and cells.** Each cycle is in just one row of the summary, one bar and one cell of the heat map. A row's or a cell's damage is the sum of its own cycles', and a bar's is the sum of its rows'. That a cycle lies within its cell's edges is only tested.
 - **Damage.** A cycle's damage is what the curve gives for its corrected range, or half of that for a half cycle. The total is the sum of the cycles'.
 - **The worst.** The summary's rows are in order of damage, and so are the highlighted cycles. No cycle is passed over for one that does less damage. That none is highlighted twice is only tested.
+- **A broken part.** With `--ultimate`, there's no result if any sample's stress, as it's worked out, is at or above the strength. The sample that's blamed is at the strength or over it, to within rounding, and no earlier one has reached it. That rounding never lets a stress of exactly the strength through is only tested.
 - **Goodman's rule.** It never makes a range smaller, or puts it below a smaller one about the same mean. That's for a strength from 1 to 10,000,000 MPa, and a mean that isn't within a millionth of the strength.
 
 Only tested:

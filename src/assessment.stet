@@ -4,12 +4,16 @@ part proofs/assessment
 import ./clock { Time }
 import ./curve { Curve }
 import ./rainflow { Count, Kind }
-import ./record { Record }
+import ./record { Record, Sample, Strain }
 import ./timeline { Maneuver, Timeline }
 import ./turning { Point }
 
+// No material is outside this range, and a modulus that's given in MPa by mistake is.
+pub type Modulus = F64 where 0.001 <= it <= 2000.0, "has to be from 0.001 to 2000 GPa"
+pub type Strength = F64 where it.is_finite() and it > 0.0, "has to be a number above 0"
+
 // The modulus is in GPa. Stresses are in MPa, here and everywhere else.
-pub data Method { curve: Curve, modulus: F64, ultimate: F64? = none, gate: F64 = 0.0 }
+pub data Method { curve: Curve, modulus: Modulus, ultimate: Strength? = none, gate: F64 = 0.0 }
 
 // `start` is when the strain left the cycle's first turning point, and `end` is when it reached the
 // second. Its span runs from `start` to `span_end`, and takes in a full cycle's way back. `damage`
@@ -38,7 +42,7 @@ pub data Assessment {
   damage: F64,
 }
 
-pub type Unassessable = mean_reaches_ultimate(Time) | damage_overflows
+pub type Unassessable = reaches_ultimate(Sample) | damage_overflows
 
 pub fn assess(take record: Record, take timeline: Timeline, take method: Method) -> Assessment {
   spec whole = rainflow.count_record((old record).samples)
@@ -48,6 +52,16 @@ pub fn assess(take record: Record, take timeline: Timeline, take method: Method)
   // No life is given for a part that has broken.
   claim if succeeds and (old method).ultimate is some(ultimate) {
     every sample in (old record).samples { not ((old method).stress(sample.strain) >= ultimate) }
+  }
+
+  // The sample that's blamed is the first to reach the strength, or to be within rounding of it.
+  claim if fails Unassessable.reaches_ultimate(broken) {
+    (old record).samples.has(broken)
+      and (old method).ultimate is some(ultimate)
+      and (old method).stress(broken.strain) >= 0.999_999_999_999_999 * ultimate
+      and every sample in (old record).samples {
+        if sample.time < broken.time { not ((old method).stress(sample.strain) >= ultimate) }
+      }
   }
 
   // A turning point that's retained is in one full cycle or in two half cycles, or in one half
@@ -99,6 +113,10 @@ pub fn assess(take record: Record, take timeline: Timeline, take method: Method)
     identical(result.damage, result.cycles.sum(cycle => cycle.damage))
   }
 
+  if record.samples.first_where(sample => method.reaches_ultimate(sample.strain)) is some(broken) {
+    fail Unassessable.reaches_ultimate(broken)
+  }
+
   count = rainflow.count_record(record.samples)
   cycles = retained_cycles(count, timeline, method)
   damage = cycles.sum(cycle => cycle.damage)
@@ -115,14 +133,10 @@ fn retained_cycles(count: Count, timeline: Timeline, method: Method) -> List<Cyc
   proved require is_sound(count)
   proved require points.size == 0
     or timeline.covers(points[0].reached, points[points.size - 1].left)
-  claim if succeeds {
-    every cycle in result { is_fairly_charged(cycle, timeline) }
-  }
-
-  claim if succeeds { are_retained(result, count.cycles, points, method) }
-  claim if succeeds {
-    every i in 1..result.size { result[i - 1].start <= result[i].start }
-  }
+  proved require every point in points { not method.reaches_ultimate(point.strain) }
+  claim every cycle in result { is_fairly_charged(cycle, timeline) }
+  claim are_retained(result, count.cycles, points, method)
+  claim every i in 1..result.size { result[i - 1].start <= result[i].start }
 
   var cycles = List<Cycle>()
   for at, counted in count.cycles {
@@ -142,8 +156,9 @@ fn retained_cycles(count: Count, timeline: Timeline, method: Method) -> List<Cyc
     if counted.kind == :full and range < method.gate { continue }
 
     mean = method.stress(first.strain + second.strain) / 2.0
+    proof mean_is_under_ultimate(method, first.strain, second.strain)
     equivalent_range =
-      method.equivalent_range(range, mean) else fail Unassessable.mean_reaches_ultimate(first.left)
+      method.equivalent_range(range, mean) else panic("no sample reaches the strength")
     span_end = count.points[counted.span_end].reached
     cycles.push(Cycle {
       kind: counted.kind,
@@ -250,11 +265,26 @@ pub proof fn steady_sample_changes_no_cycle(
   }
 
   rainflow.steady_sample_changes_no_count(plain.samples, padded.samples, at)
+
+  // Nor can it be the only sample to reach the strength, since one of its neighbors is as high.
+  spec highest = max(plain.samples[at - 1].strain, plain.samples[at].strain)
+  prove method.stress(padded.samples[at].strain) <= method.stress(highest)
+  prove if plain.samples.all(sample => not method.reaches_ultimate(sample.strain)) {
+    padded.samples.first_where(sample => method.reaches_ultimate(sample.strain)) is none
+  }
 }
 
 // Hooke's law, for a strain in the record's units. A microstrain at 1 GPa is 0.001 MPa.
 pub fn Method.stress(self, strain: Int) -> F64 {
   F64(strain) * @modulus / F64(1000 * record.microstrain)
+}
+
+// Rounding can leave a stress that's exactly the strength a few bits under it, as 3000 microstrain
+// at 70.1 GPa is under 210.3 MPa, so this allows for that much.
+fn Method.reaches_ultimate(self, strain: Int) -> Bool {
+  claim if @ultimate is some(ultimate) and @stress(strain) >= ultimate { result }
+
+  @ultimate is some(ultimate) and @stress(strain) >= 0.999_999_999_999_999 * ultimate
 }
 
 // The range about a mean of zero that does the same damage, by Goodman's rule. Compression earns no

@@ -44,12 +44,12 @@ test "Goodman's rule makes tension worse, and gives compression no credit" {
   method = Method { ..cubic_method(), ultimate: 400.0 }
   expect is_close(assess_with(method, [150, 250]).damage, 0.5 * 8e-6)
   expect is_close(assess_with(method, [-150, -250]).damage, 0.5 * 1e-6)
-  expect assess_with(method, [350, 450]) fails Unassessable.mean_reaches_ultimate(0)
+  expect assess_with(method, [350, 450]) fails Unassessable.reaches_ultimate(_)
 }
 
 type Stress = Int where -400 <= it <= 400
 type Amplitude = Int where 1 <= it <= 300
-type Strength = Int where 1 <= it <= 800
+type Megapascals = Int where 1 <= it <= 800
 
 fn swing_damage(method: Method, mean: Int, amplitude: Int) -> F64 {
   assess_with(method, [mean - amplitude, mean + amplitude]).damage
@@ -59,7 +59,7 @@ test "a larger swing or a higher mean never does less damage, with Goodman's rul
   mean: Stress,
   amplitude: Amplitude,
   more: Amplitude,
-  ultimate: Strength?,
+  ultimate: Megapascals?,
 ) {
   rows = each(
     "10,1e9\n1000,1e3\n",
@@ -68,15 +68,19 @@ test "a larger swing or a higher mean never does less damage, with Goodman's rul
   )
   plain = Method { curve: curve.parse("range_mpa,cycles\n{rows}"), modulus: 1000.0 }
   method = Method { ..plain, ultimate: ultimate.map(strength => F64(strength)) }
-  if ultimate is some(strength) and mean >= strength {
-    expect swing_damage(method, mean, amplitude) fails Unassessable.mean_reaches_ultimate(0)
+  if ultimate is some(strength) and mean + amplitude >= strength {
+    expect swing_damage(method, mean, amplitude) fails Unassessable.reaches_ultimate(_)
     return
   }
 
   damage = swing_damage(method, mean, amplitude)
-  expect damage <= swing_damage(method, mean, amplitude + more)
   expect swing_damage(method, mean - more, amplitude) <= damage
   expect swing_damage(plain, mean, amplitude) <= damage
+  if ultimate is some(strength) and mean + amplitude + more >= strength {
+    expect swing_damage(method, mean, amplitude + more) fails Unassessable.reaches_ultimate(_)
+  } else {
+    expect damage <= swing_damage(method, mean, amplitude + more)
+  }
 }
 
 type Tenths = Int where 1 <= it <= 20_000
@@ -90,7 +94,7 @@ test "a record is refused just if a sample reaches the strength" (
   level: Small,
   modulus: Tenths,
   nudge: Nudge,
-  gate: Strength,
+  gate: Megapascals,
 ) {
   microstrains = ([first, first] + rest).map(strain => 100 * strain)
   strength = max(100 * level * modulus + nudge, 1)
@@ -101,8 +105,10 @@ test "a record is refused just if a sample reaches the strength" (
     gate: F64(gate),
   }
 
-  if microstrains.any(strain => strain * modulus >= strength) {
-    expect assess_with(method, microstrains) fails _
+  if microstrains.find_where(strain => strain * modulus >= strength) is some(at) {
+    broken = Sample { time: at * clock.second, strain: microstrains[at] * record.microstrain }
+    expect assess_with(method, microstrains) fails Unassessable.reaches_ultimate(sample)
+      and sample == broken
   } else {
     expect assess_with(method, microstrains) succeeds
   }
@@ -119,7 +125,7 @@ test "a mean that's twice as near the strength doubles the range, to the last bi
   expect method.equivalent_range(3.0, 512.0 - 512.0 / factor) == 3.0 * factor
 }
 
-test "the nearest mean to any strength still keeps swings in order" (strength: Strength) {
+test "the nearest mean to any strength still keeps swings in order" (strength: Megapascals) {
   ultimate = F64(strength) * each(1e-9, 0.1, 1.0, 1e9)
   method = Method { ..cubic_method(), ultimate }
   mean = F64.from_bits(ultimate.bits() - 1)

@@ -1,11 +1,11 @@
 // rainflow STRAIN LOG CURVE
 //
-// Exits with 1 if an input makes no sense, 2 if the command line is wrong or a file can't be read,
-// and 3 if the output can't be written.
+// Exits with 1 if an input makes no sense or the record reaches the ultimate strength, 2 if the
+// command line is wrong or a file can't be read, and 3 if the output can't be written.
 import cli
 import io
 import system
-import ./assessment { Assessment, Method }
+import ./assessment { Assessment, Method, Modulus, Strength }
 import ./chart
 import ./curve
 import ./listing
@@ -16,10 +16,6 @@ import ./timeline
 import ./wording
 
 type Format = chart | summary | cycles
-type Positive = F64 where it.is_finite() and it > 0.0, "has to be a number above 0"
-
-// No material is outside this range, and a modulus that's given in MPa by mistake is.
-type Modulus = F64 where 0.001 <= it <= 2000.0, "has to be from 0.001 to 2000 GPa"
 type Gate = F64 where it.is_finite() and it >= 0.0, "has to be a number, and can't be negative"
 
 // Counts the stress cycles in a strain record, and shows which maneuvers use up the most life.
@@ -31,7 +27,7 @@ data Options {
   format: Format = :chart,   // what to make
   worst: Size = 5,           // how many cycles the chart highlights
   modulus: Modulus = 200.0,  // Young's modulus
-  ultimate: Positive?,       // ultimate strength, to correct for mean stress by Goodman's rule
+  ultimate: Strength?,       // ultimate strength, for Goodman's rule and to refuse a broken part
   gate: Gate = 0.0,          // drop full cycles with a smaller range, as noise
 }
 
@@ -77,8 +73,12 @@ fn assess_inputs(options: Options) -> Assessment {
 
   assessment.assess(strains, log, method) catch e {
     message = match e {
-      :mean_reaches_ultimate(at) =>
-        "the mean stress of the cycle at {clock.format(at)} reaches the ultimate strength"
+      :reaches_ultimate(sample) => {
+        ultimate = method.ultimate else panic("a strength was reached")
+        stress = method.stress(sample.strain).to_fixed(9).without_trailing_zeros()
+        place = "{options.strain.text()}: at time {clock.format(sample.time)}"
+        "{place}, the stress of {stress} MPa reaches the ultimate strength of {ultimate} MPa"
+      }
       :damage_overflows => "the damage is too large to work out: check the units of the inputs"
     }
 

@@ -36,7 +36,7 @@ test "each option reaches the result" with scenarios {
     }
 
     expect run_command("strain log curve --modulus 100").stdout.contains("uses 0.0000625% of")
-    expect run_command("strain log curve --ultimate 200").stdout.contains("uses 0.004% of")
+    expect run_command("strain log curve --ultimate 300").stdout.contains("uses 0.00169% of")
     expect run_command("strain log curve --gate 101").stdout.contains("uses 0.0004% of")
   })
 }
@@ -196,8 +196,10 @@ test "bad input is refused with its file and line, and nothing is saved" with sc
     expect run_command("strain bad curve -o out") == refusal(1, "bad:4: this overlaps line 2")
     expect run_command("log strain curve -o out")
       == refusal(1, "log: there's no time column: the first row has to name time, microstrain")
-    expect run_command("strain log curve --ultimate 100 -o out")
-      == refusal(1, "the mean stress of the cycle at 1 reaches the ultimate strength")
+    expect run_command("strain log curve --ultimate 100 -o out") == refusal(
+      1,
+      "strain: at time 1, the stress of 150 MPa reaches the ultimate strength of 100 MPa",
+    )
     write_file("steep", "range_mpa,cycles\n1,1e300\n2,1\n")
     expect run_command("strain log steep -o out")
       == refusal(1, "the damage is too large to work out: check the units of the inputs")

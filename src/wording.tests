@@ -39,7 +39,7 @@ test "a gap gets its warning, even if the log has an entry that's named like one
 }
 
 test "it's the corrected range that may be beyond the curve" {
-  method = Method { ..cubic_method(), ultimate: 800.0 }
+  method = Method { ..cubic_method(), ultimate: 801.0 }
   expect warnings(assess_with(method, [0, 800], "0,1,Run\n"))
     == ["The fatigue curve ends at 1000 MPa, and was extended for 1 larger cycle."]
 }

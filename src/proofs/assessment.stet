@@ -1,4 +1,4 @@
-// Why the turning points still add up after the gate.
+// Why the turning points still add up after the gate, and why no mean reaches the strength.
 part of assessment
 
 // What's needed of `rainflow.count_record`.
@@ -118,4 +118,11 @@ proof fn neighbors_add_up(done: Int, size: Int) {
   claim if done > 0 {
     range_list(0, done).sum(at => rainflow.neighbors(at, size)) == done - 1 + min(done, size - 1)
   }
+}
+
+// So Goodman's rule has an answer for every cycle of a record that isn't refused.
+proof fn mean_is_under_ultimate(method: Method, first: Strain, second: Strain) {
+  require not method.reaches_ultimate(first) and not method.reaches_ultimate(second)
+
+  claim if method.ultimate is some(ultimate) { method.stress(first + second) / 2.0 < ultimate }
 }
