@@ -64,6 +64,6 @@ Only tested:
 - The counts match ASTM E1049's worked example, and its three-point method on generated records.
 - Turning strain into stress, the size of Goodman's correction right up to the strength, and looking damage up on the fatigue curve. That a larger swing never does less damage is tested on generated curves, and with Goodman's rule on three curves.
 - The bars and the heat map each add up to the total damage. They do so only to within rounding, since they add in another order.
-- That it stays quick with a long log, even if the cycles nest deeply.
+- That it stays quick with a long log, even if the cycles nest deeply or one swing closes them all.
 - Reading and refusing input, and saving the output whole or not at all.
 - All of the drawing and wording, including that the chart, the summary and the CSV show every cycle, and call the shared ones shared.

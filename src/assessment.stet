@@ -29,8 +29,10 @@ pub data Cycle {
   mean: F64,
   equivalent_range: F64,  // what's looked up on the fatigue curve
   damage: F64,
-  maneuvers: List<Maneuver>,
+  maneuvers: Frozen<List<Maneuver>>,
 }
+
+pub fn Cycle.duration(self) -> Int { @span_end - @start }
 
 pub data Assessment {
   record: Record,
@@ -138,9 +140,11 @@ fn retained_cycles(count: Count, timeline: Timeline, method: Method) -> List<Cyc
   claim are_retained(result, count.cycles, points, method)
   claim every i in 1..result.size { result[i - 1].start <= result[i].start }
 
-  var cycles = List<Cycle>()
+  // `outermost` has the positions of the cycles that no later one has taken in yet.
+  var cycles = List<Cycle>(), outermost = List<Size>()
   for at, counted in count.cycles {
     invariant are_retained(cycles, count.cycles[..at], points, method)
+    invariant every position in outermost { position < cycles.size }
     invariant every cycle in cycles { is_fairly_charged(cycle, timeline) }
 
     // Each cycle adds to either the noise or the cycles that are kept.
@@ -160,6 +164,9 @@ fn retained_cycles(count: Count, timeline: Timeline, method: Method) -> List<Cyc
     equivalent_range =
       method.equivalent_range(range, mean) else panic("no sample reaches the strength")
     span_end = count.points[counted.span_end].reached
+    inner = pop_inner(edit outermost, cycles, first.left)
+    maneuvers = maneuvers_around(inner, first.left, span_end, timeline)
+    outermost.push(cycles.size)
     cycles.push(Cycle {
       kind: counted.kind,
       start: first.left,
@@ -171,7 +178,7 @@ fn retained_cycles(count: Count, timeline: Timeline, method: Method) -> List<Cyc
       mean,
       equivalent_range,
       damage: method.curve.damage(equivalent_range) * counted.kind.cycles(),
-      maneuvers: timeline.maneuvers_between(first.left, span_end),
+      maneuvers,
     })
 
     // The points are in order of time, so a cycle's times pick out just its own two.
@@ -184,6 +191,54 @@ fn retained_cycles(count: Count, timeline: Timeline, method: Method) -> List<Cyc
 
   cycles.sort_by_int(cycle => cycle.start)
   cycles
+}
+
+// Removes the cycles that start after `start` from `outermost`, and returns the longest of them.
+fn pop_inner(edit outermost: List<Size>, cycles: [Cycle], start: Time) -> Cycle? {
+  proved require every at in outermost { at < cycles.size }
+  claim every at in outermost { at < cycles.size }
+  claim if result is some(inner) {
+    any cycle in cycles { identical(cycle, inner) }
+  }
+
+  earlier = outermost.find_last_where(at => cycles[at].start < start).map(last => last + 1) else 0
+  longest = outermost[earlier..].max_by(at => cycles[at].duration()).map(at => cycles[at])
+  outermost.truncate(earlier)
+  longest
+}
+
+// The maneuvers from `start` to `end`. A dying vibration can leave any number of cycles for one
+// swing to close, so a cycle shares the list of the one inside it if it has nothing to add.
+fn maneuvers_around(
+  inner: Cycle?,
+  start: Time,
+  end: Time,
+  timeline: Timeline,
+) -> Frozen<List<Maneuver>> {
+  spec runs = timeline.runs
+  proved require runs.size > 0 and runs[0].start <= start < end <= runs[runs.size - 1].end
+  proved require if inner is some(cycle) { is_fairly_charged(cycle, timeline) }
+  claim are_just_those_between(result, start, end, timeline)
+
+  if inner is some(cycle)
+      and start <= cycle.start
+      and cycle.span_end <= end
+      and is_subset(timeline.maneuvers_between(start, cycle.start), cycle.maneuvers)
+      and is_subset(timeline.maneuvers_between(cycle.span_end, end), cycle.maneuvers) {
+    return cycle.maneuvers
+  }
+
+  Frozen.of(timeline.maneuvers_between(start, end))
+}
+
+fn is_subset(maneuvers: [Maneuver], sorted: [Maneuver]) -> Bool {
+  claim if result {
+    every maneuver in maneuvers { sorted.has(maneuver) }
+  }
+
+  maneuvers.all(
+    maneuver => sorted.get(sorted.partition_point(other => other < maneuver)) == maneuver
+  )
 }
 
 spec fn halves_at(cycle: Cycle, point: Point) -> Int {
@@ -230,20 +285,31 @@ spec fn is_span_end(time: Time, counted: rainflow.Cycle, points: [Point]) -> Boo
 
 spec fn is_fairly_charged(cycle: Cycle, timeline: Timeline) -> Bool {
   cycle.start < cycle.end <= cycle.span_end
-    and cycle.maneuvers.size > 0
-    and (every i in 1..cycle.maneuvers.size { cycle.maneuvers[i - 1] < cycle.maneuvers[i] })
-    and (every maneuver in cycle.maneuvers {
+    and are_just_those_between(cycle.maneuvers, cycle.start, cycle.span_end, timeline)
+}
+
+// Whether there are some maneuvers, each listed once, and they're just those that ran in that time.
+spec fn are_just_those_between(
+  maneuvers: [Maneuver],
+  start: Time,
+  end: Time,
+  timeline: Timeline,
+) -> Bool {
+  maneuvers.size > 0
+    and (every i in 1..maneuvers.size { maneuvers[i - 1] < maneuvers[i] })
+    and (every maneuver in maneuvers {
       any run in timeline.runs {
-        run.maneuver == maneuver and run.start < cycle.span_end and cycle.start < run.end
+        run.maneuver == maneuver and run.start < end and start < run.end
       }
     })
     and (every run in timeline.runs {
-      if run.start < cycle.span_end and cycle.start < run.end { cycle.maneuvers.has(run.maneuver) }
+      if run.start < end and start < run.end { maneuvers.has(run.maneuver) }
     })
 }
 
 // A sample that's added along a steady rise or fall changes nothing about any cycle: not its times,
-// its maneuvers or its damage. So it can't move a cycle to another bar, or make it shared.
+// its span, its maneuvers or its damage. So it can't move a cycle to another bar, or make it
+// shared.
 pub proof fn steady_sample_changes_no_cycle(
   plain: Record,
   padded: Record,

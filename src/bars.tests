@@ -23,7 +23,7 @@ test "a shared cycle has its own bar, to the same scale" {
 test "the verdict names the maneuver whose own cycles do the most damage" {
   assessed = assess_busy(each(0..5), each(2, 5, 40))
   own_damage = List.filled_by(assessed.timeline.names.size, maneuver => {
-    assessed.cycles.filter(cycle => cycle.maneuvers == [maneuver]).sum(cycle => cycle.damage)
+    assessed.cycles.filter(cycle => cycle.maneuvers.value == [maneuver]).sum(cycle => cycle.damage)
   })
 
   top = own_damage.find_max_by(damage => damage) else panic("there are maneuvers")

@@ -118,7 +118,7 @@ fn card(assessed: Assessment, cycle: Cycle, rank: Int, width: F64) -> Panel {
     owner
   }
 
-  size = "{wording.rounded(cycle.range)} MPa {cycle.kind.name} cycle, over {wording.duration(cycle.span_end - cycle.start)}"
+  size = "{wording.rounded(cycle.range)} MPa {cycle.kind.name} cycle, over {wording.duration(cycle.duration())}"
   var shapes = badge(8.5, 9.0, rank)
   shapes.append([
     svg.text(23.0, 13.0, "{share} of the damage", :strong),

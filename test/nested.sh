@@ -35,3 +35,11 @@ expect_quick "no cycle closes"
 
 log 100000
 expect_quick "the cycles are short, and there are many maneuvers"
+
+# A dying vibration, between larger swings. Each cycle's way back runs through the rest of the log.
+record 't < 2 || t >= 1599998 ? 2000000 : 1600000 - t'
+for names in 6 2000; do
+  log $names
+  expect_quick "one swing closes every cycle, over $names maneuvers"
+  grep -q ' 799,999 full cycles' summary.txt
+done
