@@ -340,6 +340,26 @@ pub proof fn steady_sample_changes_no_cycle(
   }
 }
 
+// A cycle that two gates both retain has the same span and the same maneuvers under each.
+pub proof fn gate_changes_no_span(record: Record, timeline: Timeline, method: Method, gate: F64) {
+  require timeline.covers(record.start(), record.end())
+
+  claim if assess(record, timeline, method) returns before
+      and assess(record, timeline, Method { ..method, gate }) returns after {
+    every one in before.cycles {
+      every other in after.cycles {
+        if (one.kind, one.start, one.end) == (other.kind, other.start, other.end) {
+          one.span_end == other.span_end
+            and (every maneuver in one.maneuvers { other.maneuvers.has(maneuver) })
+            and (every maneuver in other.maneuvers { one.maneuvers.has(maneuver) })
+        }
+      }
+    }
+  }
+
+  one_span_each(rainflow.count_record(record.samples), method, Method { ..method, gate })
+}
+
 // Hooke's law, for a strain in the record's units. A microstrain at 1 GPa is 0.001 MPa.
 pub fn Method.stress(self, strain: Int) -> F64 {
   F64(strain) * @modulus / F64(1000 * record.microstrain)

@@ -154,8 +154,9 @@ test "the gate drops only the smaller full cycles, and their points" (
   gate: Small,
 ) {
   stresses = [0, 1] + rest.map(stress => Int(stress))
-  whole = assess_plain(stresses)
-  gated = assess_with(Method { ..cubic_method(), gate: F64(gate) }, stresses)
+  log = List.filled_by(stresses.size, at => "{at},{at + 1},M{at / 2 % 5}\n").join("")
+  whole = assess_plain(stresses, log)
+  gated = assess_with(Method { ..cubic_method(), gate: F64(gate) }, stresses, log)
   expect gated.cycles
     == whole.cycles.filter(cycle => cycle.kind == :half or cycle.range >= F64(gate))
   expect gated.retained_points == gated.cycles.sum(cycle => cycle.kind.halves) + 1

@@ -126,3 +126,22 @@ proof fn mean_is_under_ultimate(method: Method, first: Strain, second: Strain) {
 
   claim if method.ultimate is some(ultimate) { method.stress(first + second) / 2.0 < ultimate }
 }
+
+// A cycle's times pick out its two points, and those have just one closing point.
+proof fn one_span_each(count: Count, method: Method, other_method: Method) {
+  require turning.are_in_order(count.points)
+
+  claim every one: Cycle {
+    every other: Cycle {
+      every a in count.cycles {
+        every b in count.cycles {
+          if describes(one, a, count.points, method)
+              and describes(other, b, count.points, other_method)
+              and (one.kind, one.start, one.end) == (other.kind, other.start, other.end) {
+            one.span_end == other.span_end
+          }
+        }
+      }
+    }
+  }
+}
