@@ -1,9 +1,7 @@
 # Notes
 
 ## Open questions about the spec
-- **Is a sample with exactly a turning point's strain part of a steady rise?** Here it's a rest, and a rest isn't part of a cycle that starts or ends there. So adding one changes no cycle's size or damage, but it can take a maneuver out of a cycle's span, and move the cycle to another bar. No other sample along a rise or fall can. The alternative is to include rests, which would blame a standstill for the start that follows it, and an added sample could then add a maneuver.
-- **Who pays for a shared cycle?** Here, no single maneuver. Its damage goes to one shared bar for the set of maneuvers that it spans, since any split between them would be made up.
-- **What does the fatigue curve give?** Here, cycles to failure by stress *range*, and not by amplitude, which is half of it. The column has to be called `range_mpa`, so that a curve of amplitudes isn't read by mistake.
+None.
 
 ## Rules that must always hold
 1. Every retained turning point is in one full cycle, or else in the chain of half cycles. None is lost or used twice.
@@ -18,6 +16,9 @@
 
 ## Other rules
 - The first and last samples are turning points, unless the strain never moves. Then there are no points and no cycles.
+- A sample with exactly a turning point's strain is a rest, and that goes for a closing point too. A rest isn't part of a span that starts or ends there. So adding such a sample changes no cycle's size or damage, but it can take a maneuver out of a span, and move the cycle to another bar. A rest at a full cycle's second point is inside its span.
+- A shared cycle's damage isn't split among its maneuvers.
+- The fatigue curve is by stress range, and not by amplitude, which is half of it. Its column has to be called `range_mpa`, so that a curve of amplitudes isn't read by mistake.
 - The record is counted as it stands, and not as a block that repeats. So "would last N such records" is a little hopeful where the half cycles do much of the damage.
 - Strain is rounded to a millionth of a microstrain, and time to a microsecond. Seconds past 4 billion may be off by some microseconds. A leap second is read as the second after it. Strain beyond 100% is refused, as is a blank or NaN. A jump in time is not a gap: the strain is taken to move steadily across it.
 - Zero strain is zero stress. Any stress that was there when the gauge was zeroed has to be added to the record.
