@@ -28,7 +28,7 @@ Times are seconds (`12.5`), timestamps (`2027-01-08T06:00:00`), or timestamps wi
 | `-o`, `--out FILE` | Saves the output instead of printing it. |
 | `-f`, `--format` | `chart` (the default), `summary` as text, or `cycles` for every cycle as CSV. |
 | `--modulus GPA` | Young's modulus, which turns strain into stress. The default is 200, for steel. |
-| `--ultimate MPA` | The ultimate strength. With it, a tensile mean stress adds damage, by Goodman's rule. A record is refused if any sample's tensile stress is at or above it, since the part has broken. Compression is never refused for its size. |
+| `--ultimate MPA` | The ultimate strength. With it, a tensile mean stress adds damage, by Goodman's rule. A record is refused if any sample's tensile stress is at or above it, since the part has broken. It puts no limit on compression. |
 | `--gate MPA` | Drops full cycles with a smaller range, as noise. By default none are dropped. |
 | `--worst N` | How many cycles the chart highlights. The default is 5. |
 
@@ -39,12 +39,12 @@ It exits with 1 if an input makes no sense or the record reaches the ultimate st
 ## Method
 Cycles are counted by the four-point method, and what never closes is counted in half cycles. Damage is added up by Miner's rule, as a fraction of the part's life. NOTES.md has the finer points.
 
-A cycle is charged to the maneuvers that ran in its *span*. If there are several, it's *shared*: it goes in one bar for that set of maneuvers, and in none of their own. A half cycle's span runs from when the strain leaves its first turning point until it reaches its second. A full cycle is the whole loop, so its span runs on until the strain reaches its *closing point*, which is the next turning point that's at or past its first.
+A cycle is charged to the maneuvers that ran in its *span*. If there are several, it's *shared*: it goes in one bar for that set of maneuvers, and in none of their own. A half cycle's span runs from when the strain leaves its first turning point until it reaches its second. A full cycle is the whole loop, so its span runs on until the strain reaches its *closing point*, which is the first turning point after its second whose strain is at or past its first's.
 
 That has a limit: the span takes in all of the rise or fall that closes the loop, even the part past the first point's strain. So a small cycle early in a long rise is shared with the maneuvers that finish the rise.
 
 ## What's proved, and what's tested
-The proofs start from the samples and the log entries that were read, and stop before anything is printed or drawn. They're about runs that give a result: that good input isn't refused is only tested.
+The proofs start from the samples and the log entries that were read, and stop before anything is printed or drawn. Apart from the one about a broken part, they're about runs that give a result: that good input isn't refused is only tested.
 
 Proved, for every record:
 - **Turning points.** Peaks and valleys take turns, from the first sample to the last. A point's times are just when the strain reached it and when it left.
