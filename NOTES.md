@@ -7,12 +7,14 @@ None.
 1. Every retained turning point is in one full cycle, or else in the chain of half cycles. None is lost or used twice.
 2. Adding samples along a steady rise or fall never changes the counts.
 3. The cycles add up to all the rising and falling in the record, and its largest swing is always one of them.
-4. A cycle is charged to just the maneuvers that ran in its span, way back included, and is reported as shared if there are several. No maneuver is blamed for a cycle that it had no part in.
+4. In the record's own totals, a cycle is charged to just the maneuvers that ran in its span, way back included, and is reported as shared if there are several. No maneuver is blamed for a cycle that it had no part in. In a planned year, a shared cycle goes by the maneuvers that made its peak and its valley, even outside its span.
 5. Each cycle's damage is counted once: the bars add up to the total, and so does the heat map.
 6. A larger swing about the same mean never does less damage.
 7. Input that can't be trusted is refused, with its file and line. No row is skipped or guessed at.
-8. Neither the gate nor a sample strictly between its neighbors along a rise or fall changes a retained cycle's span or maneuvers.
+8. Neither the gate nor a sample strictly between its neighbors along a rise or fall changes a retained cycle's span or maneuvers, or which maneuvers made its peak and its valley.
 9. No life is given for a record that reaches the stated ultimate strength.
+10. Each cycle is in a planned year just once: if every factor is N, the least and the most are both N times the record's damage.
+11. Planning more runs or hours of a maneuver never lengthens the life, at either end.
 
 ## Other rules
 - The first and last samples are turning points, unless the strain never moves. Then there are no points and no cycles.
@@ -34,4 +36,9 @@ None.
 - The chart has up to 16 bars for single maneuvers and 7 for shared sets. Past that, the last bar holds all the smallest. The summary lists every one. Maneuvers' colors repeat after 12.
 - If maneuvers tie for the most damage, the headline names just one.
 - A cycle that does no damage is never highlighted.
-- `--out` can't name one of the inputs.
+- `--out` can't name one of the inputs, and the duty is one.
+- A duty's hours are added up as exact decimals, so 8759.7, 0.1 and 0.2 just fill a year. Rows that give runs, and maneuvers that are left out, don't count toward the 8,760.
+- A duty with no rows is allowed, and every maneuver keeps the record's pace.
+- A year's rows tie if their most is the same to ten significant digits, so that rounding doesn't choose their order. Their text is then compared by code point, with capitals first.
+- The share of the life and the years are each given once if their own two ends read the same. The unit is always "years", even for 1 or less.
+- A year whose damage is too large to work out is refused, as a record's is.
