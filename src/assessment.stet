@@ -15,11 +15,12 @@ pub type Strength = F64 where it.is_finite() and it > 0.0, "has to be a number a
 // The modulus is in GPa. Stresses are in MPa, here and everywhere else.
 pub data Method { curve: Curve, modulus: Modulus, ultimate: Strength? = none, gate: F64 = 0.0 }
 
-// `start` is when the strain left the cycle's first turning point, and `end` is when it reached the
-// second. Its span runs from `start` to `span_end`, and takes in a full cycle's way back. `damage`
-// is a fraction of the part's life.
+// `reached` is when the strain got to the cycle's first turning point, `start` is when it left, and
+// `end` is when it reached the second. Its span runs from `start` to `span_end`, and takes in a
+// full cycle's way back. `damage` is a fraction of the part's life.
 pub data Cycle {
   kind: Kind,
+  reached: Time,
   start: Time,
   end: Time,
   span_end: Time,
@@ -33,6 +34,13 @@ pub data Cycle {
 }
 
 pub fn Cycle.duration(self) -> Int { @span_end - @start }
+
+// The maneuvers that made the cycle's peak and its valley. The strain may have rested at the first
+// point, so the one that brought it there needn't be in the span.
+pub fn Cycle.makers(self, timeline: Timeline) -> (Maneuver, Maneuver) {
+  (first, second) = (timeline.maneuver_before(@reached), timeline.maneuver_before(@end))
+  if @from > @to { (first, second) } else { (second, first) }
+}
 
 pub data Assessment {
   record: Record,
@@ -169,6 +177,7 @@ fn retained_cycles(count: Count, timeline: Timeline, method: Method) -> List<Cyc
     outermost.push(cycles.size)
     cycles.push(Cycle {
       kind: counted.kind,
+      reached: first.reached,
       start: first.left,
       end: second.reached,
       span_end,

@@ -40,6 +40,21 @@ test "resting at a turning point doesn't share the blame" {
     == ["half 0 to 80 Start"]
 }
 
+fn Assessment.makers(self) -> List<Text> {
+  @cycles.map(cycle => {
+    (peak, valley) = cycle.makers(@timeline)
+    "{@timeline.names[peak]} over {@timeline.names[valley]}"
+  })
+}
+
+test "a point is made by the maneuver that brought the strain there, even outside the span" {
+  log = "0,1,Idle\n1,2,Start\n2,3,Run\n3,4,Stop\n4,5,Rest\n5,6,Trip\n"
+  expect assess_plain([0, 0, 80, 80, 20, 20, 90], log).makers()
+    == ["Trip over Idle", "Start over Stop"]
+  expect assess_plain([0, 0, -80, -80, -20, -20, -90], log).makers()
+    == ["Idle over Trip", "Stop over Start"]
+}
+
 test "Goodman's rule makes tension worse, and gives compression no credit" {
   method = Method { ..cubic_method(), ultimate: 400.0 }
   expect is_close(assess_with(method, [150, 250]).damage, 0.5 * 8e-6)

@@ -84,6 +84,11 @@ pub fn Timeline.maneuvers_between(self, from: Time, to: Time) -> List<Maneuver> 
   found
 }
 
+// The maneuver that was running just before a time in the record. At its start, that's the first.
+pub fn Timeline.maneuver_before(self, time: Time) -> Maneuver {
+  @runs[@runs.partition_point(run => run.end < time)].maneuver
+}
+
 data Entry { start: Time, end: Time, name: Text, line: Int } where start < end
 
 // Reads a log, and keeps the part of it from `start` to `end`.

@@ -32,6 +32,13 @@ test "a maneuver that only touches a span has no part in it" {
   expect timeline.names_between(0, 100) == ["Idle", "Start", "Run"]
 }
 
+test "the maneuver just before a change is the one that's ending" {
+  timeline = timeline_of("-5,0,Early\n0,10,Idle\n10,20,Start\n30,100,Run\n100,110,Late\n")
+  times = [0, 10 * second, 10 * second + 1, 30 * second, 100 * second]
+  expect times.map(time => timeline.names[timeline.maneuver_before(time)])
+    == ["Idle", "Idle", "Start", unlogged, "Run"]
+}
+
 test "a log that makes no sense is refused" {
   expect timeline_of("5,20,A\n0,6,B\n") fails Invalid { line: 2, message: "this overlaps line 3" }
   expect timeline_of("5,{each(4, 5)},A\n") fails Invalid {
