@@ -7,6 +7,8 @@ pub type Time = Int where -300_000_000_000_000_000 <= it <= 300_000_000_000_000_
 
 pub const second = 1_000_000
 
+pub fn hours(microseconds: Int) -> F64 { F64(microseconds) / F64(3600 * second) }
+
 // Times on different clocks can't be compared, so a record and its log have to use the same one.
 pub table Clock | description: Str {
   seconds       | "a time in seconds"

@@ -89,6 +89,14 @@ pub fn Timeline.maneuver_before(self, time: Time) -> Maneuver {
   @runs[@runs.partition_point(run => run.end < time)].maneuver
 }
 
+// How often a maneuver ran within the record, and for how many microseconds in all.
+pub data Usage { runs: Int, duration: Int }
+
+pub fn Timeline.usage(self, maneuver: Maneuver) -> Usage {
+  own = @positions[maneuver]
+  Usage { runs: own.size, duration: own.sum(at => @runs[at].end - @runs[at].start) }
+}
+
 data Entry { start: Time, end: Time, name: Text, line: Int } where start < end
 
 // Reads a log, and keeps the part of it from `start` to `end`.

@@ -39,6 +39,12 @@ test "the maneuver just before a change is the one that's ending" {
     == ["Idle", "Idle", "Start", unlogged, "Run"]
 }
 
+test "touching entries are one run, and one that the record cuts short counts" {
+  timeline = timeline_of("-9,-8,Pump\n-5,10,Pump\n10,20,pump\n30,40,(not logged)\n90,120,Pump\n")
+  expect timeline.usage(0) == Usage { runs: 2, duration: 30 * second }
+  expect timeline.usage(1) == Usage { runs: 1, duration: 70 * second }
+}
+
 test "a log that makes no sense is refused" {
   expect timeline_of("5,20,A\n0,6,B\n") fails Invalid { line: 2, message: "this overlaps line 3" }
   expect timeline_of("5,{each(4, 5)},A\n") fails Invalid {
