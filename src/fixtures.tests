@@ -2,8 +2,10 @@
 import random
 import ./assessment { Assessment, Method }
 import ./curve
+import ./duty
 import ./record
 import ./timeline
+import ./year { Year }
 
 // A range of S MPa uses S^3 / 1e12 of the life.
 pub const cubic_curve = "range_mpa,cycles\n10,1e9\n1000,1e3\n"
@@ -40,6 +42,10 @@ pub fn assess_busy(seed: Int, maneuvers: Int) -> Assessment {
   }
 
   assess_with(method, List.filled_by(601, _ => rng.below(300) - 100), log)
+}
+
+pub fn year_of(assessed: Assessment, duty_rows: Str) -> Year {
+  year.of(assessed, duty.parse("maneuver,runs,hours\n{duty_rows}", assessed.timeline))
 }
 
 // Equal but for rounding.
