@@ -8,14 +8,17 @@ import system
 import ./assessment { Assessment, Method, Modulus, Strength }
 import ./chart
 import ./curve
+import ./duty { Duty }
+import ./life
 import ./listing
 import ./record
 import ./sheet
 import ./summary
 import ./timeline
 import ./wording
+import ./year { Year }
 
-type Format = chart | summary | cycles
+type Format = chart | summary | cycles | life
 type Gate = F64 where it.is_finite() and it >= 0.0, "has to be a number, and can't be negative"
 
 // Counts the stress cycles in a strain record, and shows which maneuvers use up the most life.
@@ -42,6 +45,8 @@ Options is cli.Cli {
   ultimate as "--ultimate MPA",
   gate as "--gate MPA"
 }
+
+const too_much_damage = "the damage is too large to work out: check the units of the inputs"
 
 type Failure { exit_code: u8, message: Text }
 
@@ -79,11 +84,15 @@ fn assess_inputs(options: Options) -> Assessment {
         place = "{options.strain.text()}: at time {clock.format(sample.time)}"
         "{place}, the stress of {stress} MPa reaches the ultimate strength of {ultimate} MPa"
       }
-      :damage_overflows => "the damage is too large to work out: check the units of the inputs"
+      :damage_overflows => too_much_damage
     }
 
     fail Failure { exit_code: 1, message }
   }
+}
+
+fn plan_year(assessed: Assessment) -> Year {
+  year.of(assessed, Duty {}) catch _ { fail Failure { exit_code: 1, message: too_much_damage } }
 }
 
 fn protect_inputs(options: Options) {
@@ -102,12 +111,14 @@ fn protect_inputs(options: Options) {
 fn run(options: Options) {
   protect_inputs(options)
   assessed = assess_inputs(options)
+  planned: Year? = if options.format == :life { plan_year(assessed) } else { none }
   for warning in wording.warnings(assessed) { io.print_error("rainflow: warning: {warning}") }
 
   io.save_or_print(options.out?.path(), add => match options.format {
     :chart => add(chart.draw(assessed, options.worst))
     :summary => add(summary.text(assessed))
     :cycles => listing.write(assessed, add)
+    :life => add(life.text(assessed, planned else panic("a year was planned")))
   }) catch e {
     fail unwritable(e)
   }

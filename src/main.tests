@@ -151,6 +151,50 @@ test "the list of cycles says where each span ends" with scenarios {
   })
 }
 
+const ten_hours = "0,0\n600,750\n1200,250\n1700,1000\n3000,700\n4000,900\n10000,100\n11400,750\n"
+  + "12000,250\n12500,1100\n20000,800\n21000,1000\n26000,700\n27600,1500\n28000,500\n"
+  + "28400,1000\n28700,-100\n36000,-100\n"
+
+const ten_hours_log = "0,1800,Start\n1800,9000,Generating\n9000,10800,Stop\n10800,12600,Start\n"
+  + "12600,27000,Generating\n27000,28800,Load rejection\n28800,36000,Standstill\n"
+
+test "without a duty, a year keeps the record's pace" with scenarios {
+  with_inputs(() => {
+    result = run_on(ten_hours, ten_hours_log, "--format life")
+    expect result.exit_code == 0
+    expect result.stdout == """
+      A planned year uses 3.45% of the fatigue life, which would last 29 years.
+      Miner's rule, with a modulus of 200 GPa and no correction for mean stress.
+
+      Runs  Hours    Per run   Per hour  Factor  Maneuver
+         2      1       1e-6       2e-6     876  Start
+         2      6     3.2e-8    1.07e-8     876  Generating
+         1    0.5          0          0     876  Stop
+         1    0.5  0.0000174  0.0000348     876  Load rejection
+         1      2          0          0     876  Standstill
+
+          Least       Most  Damage in a year
+         0.0152     0.0152  Load rejection
+         0.0118     0.0118  Shared: peak in Load rejection, valley in Start
+        0.00511    0.00511  Shared: peak in Start, valley in Stop
+        0.00175    0.00175  Start
+       0.000449   0.000449  Shared: peak in Start, valley in Generating
+      0.0000561  0.0000561  Generating
+      0.0000561  0.0000561  Shared: peak in Generating, valley in Generating
+
+      """
+  })
+}
+
+test "only a year is refused if its damage is too large, and the record's isn't" with scenarios {
+  with_inputs(() => {
+    write_file("curve", "range_mpa,cycles\n100,1e-303\n200,1e-304\n")
+    expect run_command("strain log curve -f summary").exit_code == 0
+    expect run_command("strain log curve -f life")
+      == refusal(1, "the damage is too large to work out: check the units of the inputs")
+  })
+}
+
 test "a span's end is written on the record's clock" with scenarios {
   with_inputs(() => {
     (at, zone) = ("2027-01-08T06:00", each("", "Z"))
@@ -185,8 +229,10 @@ test "a sample that's a few nanoseconds early doesn't make a cycle shared" with 
 test "a warning goes to standard error" with scenarios {
   with_inputs(() => {
     write_file("log", "start,end,maneuver\n0,2,Start\n")
-    result = run_command("strain log curve -o out")
-    expect result == refusal(0, "warning: The log doesn't cover 1 s of the record.")
+    for format in ["", " -f life"] {
+      result = run_command("strain log curve -o out{format}")
+      expect result == refusal(0, "warning: The log doesn't cover 1 s of the record.")
+    }
   })
 }
 
@@ -214,7 +260,8 @@ test "a record that reaches the ultimate strength is refused, in every format" w
     ("0,0\n0.5,4000.25\n1,5000\n2,0\n", "at time 0.5, the stress of 800.05 MPa"),
     ("0,4500\n2,4500\n", "at time 0, the stress of 900 MPa"),
   )
-  options = "--format {each("chart", "summary", "cycles")} --ultimate 800{each("", " -o out")}"
+  options =
+    "--format {each("chart", "summary", "cycles", "life")} --ultimate 800{each("", " -o out")}"
   with_inputs(() => {
     expect run_on(rows, "0,2,Load rejection\n", options)
       == refusal(1, "strain: {place} reaches the ultimate strength of 800 MPa")

@@ -9,15 +9,26 @@ pub fn rounded(number: F64) -> Text {
   if number < 0.0 { return "-{rounded(-number)}" }
   if number == F64.infinity() { return "more than 1e308" }  // It overflowed.
 
-  (digits, scale) = number.decimal_digits() else panic("it's a number")
-  excess = max("{digits}".size - 3, 0)
-  kept = digits.mul_div(1, 10.pow(excess), :half_up) else panic("dividing makes it smaller")
-  exponent = scale + excess + "{kept}".size - 1
+  (kept, scale) = significant(number, 3)
+  exponent = scale + "{kept}".size - 1
   if exponent < -5 or exponent > 8 {
     return "{F64.from_decimal(kept, 1 - "{kept}".size)}e{exponent}"
   }
 
-  F64.from_decimal(kept, scale + excess).without_exponent().with_commas()
+  F64.from_decimal(kept, scale).without_exponent().with_commas()
+}
+
+// A positive number's first digits, rounded, and the power of ten to multiply them by.
+pub fn significant(number: F64, places: Int) -> (Int, Int) {
+  (digits, scale) = number.decimal_digits() else panic("it's a number")
+  excess = max("{digits}".size - places, 0)
+  kept = digits.mul_div(1, 10.pow(excess), :half_up) else panic("dividing makes it smaller")
+  (kept, scale + excess)
+}
+
+// A range, or just one end if both read the same.
+pub fn between(low: Str, high: Str) -> Text {
+  if low == high { low } else { "{low} to {high}" }
 }
 
 // A part of a whole, which never reads as nothing or as everything unless it is.

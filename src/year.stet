@@ -16,6 +16,10 @@ pub data Row { source: Source, recorded: F64, damage: Range }
 // their sum can't be rounded down by planning more.
 pub data Year { factors: List<F64>, rows: List<Row>, damage: Range }
 
+// In years. With no damage, it's infinite.
+pub fn Year.shortest_life(self) -> F64 { 1.0 / @damage.most }
+pub fn Year.longest_life(self) -> F64 { 1.0 / @damage.least }
+
 pub type Overflow {}
 
 pub fn of(assessed: Assessment, planned: Duty) -> Year {
