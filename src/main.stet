@@ -26,18 +26,20 @@ data Options {
   strain: cli.File,          // CSV with the columns time and microstrain
   log: cli.File,             // CSV with the columns start, end and maneuver
   curve: cli.File,           // CSV with the columns range_mpa and cycles
+  duty: cli.File?,           // CSV with the columns maneuver, runs and hours, for a planned year
   out: cli.File?,            // save to this file instead of printing
   format: Format = :chart,   // what to make
   worst: Size = 5,           // how many cycles the chart highlights
   modulus: Modulus = 200.0,  // Young's modulus
   ultimate: Strength?,       // ultimate strength, for Goodman's rule and to refuse a broken part
   gate: Gate = 0.0,          // drop full cycles with a smaller range, as noise
-}
+} where duty is none or format is :chart | :life, "--duty only goes with the formats chart and life"
 
 Options is cli.Cli {
   strain as "STRAIN",
   log as "LOG",
   curve as "CURVE",
+  duty as "--duty FILE",
   out as "-o --out",
   format as "-f --format",
   worst as "--worst N",
@@ -91,8 +93,15 @@ fn assess_inputs(options: Options) -> Assessment {
   }
 }
 
-fn plan_year(assessed: Assessment) -> Year {
-  year.of(assessed, Duty {}) catch _ { fail Failure { exit_code: 1, message: too_much_damage } }
+// Returns none if the output has no year in it.
+fn plan_year(options: Options, assessed: Assessment) -> Year? {
+  planned = match options.duty {
+    some(file) => load(file, text => duty.parse(text, assessed.timeline))
+    none if options.format == :life => Duty {}
+    none => return none
+  }
+
+  year.of(assessed, planned) catch _ { fail Failure { exit_code: 1, message: too_much_damage } }
 }
 
 fn protect_inputs(options: Options) {
@@ -100,7 +109,9 @@ fn protect_inputs(options: Options) {
 
   // Look at the output alone first, so that what's wrong with it isn't blamed on an input.
   _ = io.stat(out.path()) catch e { fail unwritable(e) }
-  for input in [options.strain, options.log, options.curve] {
+  var inputs: List<cli.File> = [options.strain, options.log, options.curve]
+  if options.duty is some(file) { inputs.push(file) }
+  for input in inputs {
     is_input = io.is_same_file(out.path(), input.path()) catch e { fail unreadable(e) }
     if is_input {
       fail Failure { exit_code: 2, message: "--out would overwrite {input.text()}" }
@@ -111,7 +122,7 @@ fn protect_inputs(options: Options) {
 fn run(options: Options) {
   protect_inputs(options)
   assessed = assess_inputs(options)
-  planned: Year? = if options.format == :life { plan_year(assessed) } else { none }
+  planned = plan_year(options, assessed)
   for warning in wording.warnings(assessed) { io.print_error("rainflow: warning: {warning}") }
 
   io.save_or_print(options.out?.path(), add => match options.format {

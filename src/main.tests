@@ -186,6 +186,151 @@ test "without a duty, a year keeps the record's pace" with scenarios {
   })
 }
 
+fn write_duty(rows: Str) { write_file("duty", "maneuver,runs,hours\n{rows}") }
+
+test "a duty gives a range of lives" with scenarios {
+  with_inputs(() => {
+    write_duty("Start,720,\nStop,718,\nLoad rejection,2,\nGenerating,,4200\nStandstill,,3000\n")
+    result = run_on(ten_hours, ten_hours_log, "--format life --duty duty")
+    expect result.exit_code == 0
+    expect result.stdout == """
+      A planned year uses 0.316% to 1.03% of the fatigue life, which would last 97.6 to 317 years.
+      Miner's rule, with a modulus of 200 GPa and no correction for mean stress.
+
+      Runs  Hours    Per run   Per hour  Factor  Maneuver
+         2      1       1e-6       2e-6     360  Start
+         2      6     3.2e-8    1.07e-8     700  Generating
+         1    0.5          0          0     718  Stop
+         1    0.5  0.0000174  0.0000348       2  Load rejection
+         1      2          0          0   1,500  Standstill
+
+          Least       Most  Damage in a year
+       0.000027    0.00486  Shared: peak in Load rejection, valley in Start
+         0.0021    0.00419  Shared: peak in Start, valley in Stop
+        0.00072    0.00072  Start
+       0.000184   0.000358  Shared: peak in Start, valley in Generating
+      0.0000448  0.0000448  Generating
+      0.0000448  0.0000448  Shared: peak in Generating, valley in Generating
+      0.0000348  0.0000348  Load rejection
+
+      """
+  })
+}
+
+test "a peak's maneuver counts even if the strain rested before the span" with scenarios {
+  with_inputs(() => {
+    write_duty("Start,400,\nStop,300,\nTrip,0.1,\nRun,,0\nIdle,,8760\n")
+    result = run_on(
+      "0,0\n900,1000\n4500,1000\n5400,0\n9000,0\n9900,1000\n13500,1000\n14400,-200\n"
+        + "18000,-200\n",
+      "0,900,Start\n900,4500,Run\n4500,5400,Stop\n5400,9000,Idle\n9000,9900,Start\n"
+        + "9900,13500,Run\n13500,14400,Trip\n14400,18000,Idle\n",
+      "--format life --duty duty",
+    )
+    expect result.exit_code == 0
+    expect result.stdout == """
+      A planned year uses 0.24% to 0.32% of the fatigue life, which would last 312 to 417 years.
+      Miner's rule, with a modulus of 200 GPa and no correction for mean stress.
+
+      Runs  Hours  Per run   Per hour  Factor  Maneuver
+         2    0.5        0          0     200  Start
+         2      2        0          0       0  Run
+         1   0.25        0          0     300  Stop
+         2      2        0          0   4,380  Idle
+         1   0.25  6.91e-6  0.0000276     0.1  Trip
+
+        Least     Most  Damage in a year
+       0.0016   0.0024  Shared: peak in Start, valley in Stop
+       0.0008   0.0008  Shared: peak in Start, valley in Start
+      6.91e-7  6.91e-7  Trip
+
+      """
+  })
+}
+
+test "a duty may plan unlogged time, and the other options still apply" with scenarios {
+  with_inputs(() => {
+    write_duty("PART LOAD,,250\n(not logged),0,\n")
+    result = run_on(
+      "0,0\n900,600\n1800,100\n2000,110\n2200,90\n2700,700\n4500,-300\n6300,200\n" + "7200,-400\n",
+      "-1800,1800,Part load\n1800,3600,part load\n5400,9000,Pumping\n" + "9000,9900,Pump stop\n",
+      "--format life --gate 5 --ultimate 800 --duty duty",
+    )
+    expect result.exit_code == 0
+    expect result.stdout == """
+      A planned year uses 0.229% to 3.13% of the fatigue life, which would last 31.9 to 436 years.
+      Miner's rule, with a modulus of 200 GPa and Goodman's correction for an ultimate strength of 800 MPa.
+
+      Runs  Hours  Per run  Per hour  Factor  Maneuver
+         1      1   3.2e-6    3.2e-6     250  Part load
+         1    0.5        0         0       0  (not logged)
+         1    0.5        0         0   4,380  Pumping
+
+         Least      Most  Damage in a year
+       0.00149    0.0262  Shared: peak in Part load, valley in Pumping
+             0   0.00438  Shared: peak in Pumping, valley in (not logged)
+      0.000799  0.000799  Part load
+
+      """
+  })
+}
+
+test "if the least is no damage, the life has no upper end" with scenarios {
+  with_inputs(() => {
+    write_duty("Start,0,\nTrip,30,\n")
+    result = run_on(
+      "0,0\n1800,1000\n3600,-500\n5400,1000\n",
+      "0,1800,Start\n1800,2700,Run\n2700,3600,Trip\n3600,5400,Start\n",
+      "--format life --duty duty",
+    )
+    expect result.exit_code == 0
+    expect result.stdout == """
+      A planned year uses 0% to 0.0405% of the fatigue life, which would last 2,470 years or more.
+      Miner's rule, with a modulus of 200 GPa and no correction for mean stress.
+
+      Runs  Hours  Per run   Per hour  Factor  Maneuver
+         2      1  8.75e-6  0.0000175       0  Start
+         1   0.25        0          0   5,840  Run
+         1   0.25        0          0      30  Trip
+
+      Least      Most  Damage in a year
+          0  0.000405  Shared: peak in Start, valley in Trip
+
+      """
+  })
+}
+
+test "a duty that makes no sense is refused with its file and line" with scenarios {
+  (rows, message) = each(
+    (
+      "Start,700,\nPump start,300,\n",
+      "3: expected a maneuver that runs within the record, but found 'Pump start'",
+    ),
+    ("Generating,,5000\nStandstill,,3761\n", "3: this takes the hours past the 8,760 in a year"),
+    ("Start,700,350\n", "2: exactly one of runs and hours has to be filled in"),
+  )
+  options = "--format {each("life", "chart")} --duty duty{each("", " -o out")}"
+  with_inputs(() => {
+    write_duty(rows)
+    expect run_on(ten_hours, ten_hours_log, options) == refusal(1, "duty:{message}")
+    expect read_file("out") is none
+  })
+}
+
+test "a duty is an input, and only for the formats that show a year" with scenarios {
+  with_inputs(() => {
+    expect run_command("strain log curve --duty duty") == refusal(2, "duty: no such file or folder")
+    write_duty("Start,1,\n")
+    expect run_command("strain log curve --duty duty -o ./duty")
+      == refusal(2, "--out would overwrite duty")
+    for format in ["summary", "cycles"] {
+      result = run_command("strain log curve --duty duty -f {format}")
+      expect result.exit_code == 2 and result.stdout == ""
+      expect result.stderr.contains("--duty only goes with the formats chart and life")
+    }
+  })
+}
+
 test "only a year is refused if its damage is too large, and the record's isn't" with scenarios {
   with_inputs(() => {
     write_file("curve", "range_mpa,cycles\n100,1e-303\n200,1e-304\n")
@@ -332,6 +477,7 @@ test "whatever is wrong with a path, the exit code says if it's an input or the 
     ("{bad} log curve -o out", 2),
     ("strain {bad} curve -o out", 2),
     ("strain log {bad} -o out", 2),
+    ("strain log curve --duty {bad} -o out", 2),
     ("strain log curve -o {bad}", 3),
   )
   with_inputs(() => {
@@ -360,6 +506,20 @@ test "damaged input never crashes the program" (position: u16, new_byte: u8?) wi
   with_inputs(() => {
     write_file(name, damaged)
     result = run_command("strain log curve")
+    expect if damaged.utf8() is none { result.exit_code == 2 } else { result.exit_code <= 1 }
+    expect result.stdout.is_empty() == (result.exit_code != 0)
+  })
+}
+
+test "a damaged duty never crashes the program" (position: u16, new_byte: u8?) with scenarios {
+  var damaged = copy "maneuver,runs,hours\nStart,0.1,\nRun,,8e03\n".bytes
+  at = Int(position) % damaged.size
+  if new_byte is some(byte) { damaged[at] = byte } else { damaged.truncate(at) }
+
+  format = each("life", "chart")
+  with_inputs(() => {
+    write_file("duty", damaged)
+    result = run_command("strain log curve --duty duty -f {format}")
     expect if damaged.utf8() is none { result.exit_code == 2 } else { result.exit_code <= 1 }
     expect result.stdout.is_empty() == (result.exit_code != 0)
   })
