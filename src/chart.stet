@@ -3,25 +3,26 @@ import markup
 import ./assessment { Assessment }
 import ./bars
 import ./heat_map
+import ./life
 import ./svg { Panel }
 import ./tally { Account }
 import ./trace
 import ./wording
 import ./worst
+import ./year { Year }
+import ./year_bars
 
 const title = "Stress cycles and fatigue damage"
 const margin = 40.0
 const gap = 32.0
 const width = 1200.0  // between the margins
 
-pub fn draw(assessed: Assessment, most_marked: Size) -> Text {
+pub fn draw(assessed: Assessment, most_marked: Size, planned: Year? = none) -> Text {
   accounts = tally.accounts(assessed.cycles)
   picked = worst.pick(assessed.cycles, most_marked)
-  var panels: List<Panel> = [
-    header(assessed, accounts),
-    damage_panels(assessed, accounts),
-    trace.panel(assessed, picked, width),
-  ]
+  var panels: List<Panel> = [header(assessed, accounts, planned), damage_panels(assessed, accounts)]
+  if planned is some(year) { panels.push(year_bars.panel(year, assessed.timeline, width)) }
+  panels.push(trace.panel(assessed, picked, width))
   if not picked.is_empty() { panels.push(worst.panel(assessed, picked, width)) }
   panels.push(footer(assessed))
 
@@ -34,13 +35,18 @@ pub fn draw(assessed: Assessment, most_marked: Size) -> Text {
   svg.document(width + 2.0 * margin, y, title, shapes)
 }
 
-fn header(assessed: Assessment, accounts: [Account]) -> Panel {
+fn header(assessed: Assessment, accounts: [Account], planned: Year?) -> Panel {
   var shapes: List<Html> = [
     svg.text(0.0, 20.0, title, :title),
     svg.text(0.0, 48.0, wording.life_used(assessed), :lead),
     svg.text(0.0, 70.0, bars.verdict(assessed, accounts), :lead),
   ]
   var y = 70.0
+  if planned is some(year) {
+    y += 22.0
+    shapes.push(svg.text(0.0, y, life.verdict(year), :lead))
+  }
+
   for warning in wording.warnings(assessed) {
     y += 20.0
     shapes.push(svg.text(0.0, y, "Warning: {warning}", :strong, color: svg.hex(0xb45309)))

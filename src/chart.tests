@@ -1,4 +1,4 @@
-import ./fixtures { assess_busy, assess_plain }
+import ./fixtures { assess_busy, assess_plain, year_of }
 
 type Microstrain = Int where -1_000_000 <= it <= 1_000_000
 
@@ -13,6 +13,23 @@ test "a maneuver's name can't break the picture" {
   drawn = draw(assess_plain([0, 100], "0,1,<script>&\u{1}\n"), 5)
   expect drawn.contains("&lt;script&gt;&amp;\u{fffd}")
   expect not drawn.contains("<script") and not drawn.contains("\u{1}")
+}
+
+test "a duty adds to the chart, and changes nothing that it says about the record" {
+  assessed = assess_busy(each(0..3), 5)
+  planned = year_of(assessed, "M0,0,\nM1,,3000\n")
+  (plain, drawn) = (draw(assessed, 5), draw(assessed, 5, planned))
+  expect drawn.contains(">{life.verdict(planned)}<") and drawn.contains("Damage in a planned year")
+  expect not plain.contains("year")
+
+  lines = Set.of(drawn.lines())
+  for line in plain.lines()[3..] { expect lines.has(line) or line.starts_with("<g transform") }
+}
+
+test "a maneuver's name can't break the year's bars" {
+  assessed = assess_plain([0, 50, 100], "0,1,<script>\n1,2,&\u{1}\n")
+  expect draw(assessed, 5, year_of(assessed, ""))
+    .contains(">Shared: peak in &amp;\u{fffd}, valley in &lt;script&gt;</text>")
 }
 
 test "any record can be drawn" (first: Microstrain, rest: List<Microstrain>) {

@@ -74,6 +74,9 @@ fn to_ten_digits(number: F64) -> F64 {
 pub fn label(source: Source, log: Timeline) -> Text {
   match source {
     :own(maneuver) => wording.name_list(log, [maneuver])
-    :shared(peak, valley) => "Shared: peak in {wording.name_list(log, [peak])}, valley in {wording.name_list(log, [valley])}"
+    :shared(peak, valley) =>
+      pair_label(wording.name_list(log, [peak]), wording.name_list(log, [valley]))
   }
 }
+
+pub fn pair_label(peak: Str, valley: Str) -> Text { "Shared: peak in {peak}, valley in {valley}" }

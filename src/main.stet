@@ -126,7 +126,7 @@ fn run(options: Options) {
   for warning in wording.warnings(assessed) { io.print_error("rainflow: warning: {warning}") }
 
   io.save_or_print(options.out?.path(), add => match options.format {
-    :chart => add(chart.draw(assessed, options.worst))
+    :chart => add(chart.draw(assessed, options.worst, planned))
     :summary => add(summary.text(assessed))
     :cycles => listing.write(assessed, add)
     :life => add(life.text(assessed, planned else panic("a year was planned")))

@@ -300,6 +300,24 @@ test "if the least is no damage, the life has no upper end" with scenarios {
   })
 }
 
+test "with a duty, the chart has the year too" with scenarios {
+  with_inputs(() => {
+    write_duty("Start,720,\nStop,718,\nLoad rejection,2,\nGenerating,,4200\nStandstill,,3000\n")
+    drawn = run_on(ten_hours, ten_hours_log, "--duty duty").stdout
+    for words in [
+      "This record of 10 h uses 0.00394% of the fatigue life, which would last 25,400 such records.",
+      "A planned year uses 0.316% to 1.03% of the fatigue life, which would last 97.6 to 317 years.",
+      "Shared: peak in Load rejection, valley in Start",
+      "0.000027",
+      "0.00486",
+    ] {
+      expect drawn.contains(">{words}</text>")
+    }
+
+    expect not run_command("strain log curve").stdout.contains("year")
+  })
+}
+
 test "a duty that makes no sense is refused with its file and line" with scenarios {
   (rows, message) = each(
     (

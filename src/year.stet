@@ -30,13 +30,13 @@ pub fn of(assessed: Assessment, planned: Duty) -> Year {
     damage: scaled(recorded, source, factors),
   })
 
-  damage = Range {
-    least: rows.sum(row => row.damage.least),
-    most: rows.sum(row => row.damage.most),
-  }
-
+  damage = total(rows)
   if not damage.most.is_finite() { fail Overflow {} }
   Year { factors, rows, damage }
+}
+
+pub fn total(rows: [Row]) -> Range {
+  Range { least: rows.sum(row => row.damage.least), most: rows.sum(row => row.damage.most) }
 }
 
 fn factors_of(assessed: Assessment, planned: Duty) -> List<F64> {
