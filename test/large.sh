@@ -17,3 +17,14 @@ points=$(sed -n 's/.* give \(.*\) turning points.*/\1/p' summary.txt | tr -d ,)
 accounted=$(run -f cycles | tr -d '"' | awk -F, 'NR > 1 { n += 2 * $4 } END { printf "%d", n + 1 }')
 [ "$points" -gt 1000000 ]
 [ "$points" = "$accounted" ] || { echo "$points turning points, but $accounted in cycles"; exit 1; }
+
+# At the record's pace, a year is the record's damage times the days in a year.
+run -f life -o life.txt
+in_record=$(sed -n '1s/.* uses \(.*\)% of .*/\1/p' summary.txt | tr -d ,)
+in_year=$(sed -n '1s/.* uses \(.*\)% of .*/\1/p' life.txt | tr -d ,)
+awk -v day="$in_record" -v year="$in_year" 'BEGIN { exit !(year > 361 * day && year < 369 * day) }' \
+  || { echo "the record uses $in_record%, but a year uses $in_year%"; exit 1; }
+
+run --duty "$examples/duty.csv" -o planned.svg
+grep -q 'A planned year uses .* to .* years' planned.svg
+[ "$(wc -c < planned.svg)" -lt 400000 ]

@@ -12,18 +12,25 @@ record() {
 }
 
 # A log that goes round $1 names. One more comes only once, so a search can't stop when it has found
-# them all.
+# them all. The duty plans all but that one.
 log() {
   awk -v names="$1" 'BEGIN {
     print "start,end,maneuver"
     for (t = 0; t < 1600000; t += 5) printf "%d,%d,%s\n", t, t + 5, t ? "M" (t / 5 % names) : "Start"
   }' > log.csv
+  awk -v names="$1" 'BEGIN {
+    print "maneuver,runs,hours"
+    for (n = 0; n < names; n++) printf "M%d,%s\n", n, n % 2 ? n "," : ",0.01"
+  }' > duty.csv
 }
 
 expect_quick() {
   timeout 45 "$PROGRAM" strain.csv log.csv "$(dirname "$0")/../examples/curve.csv" -f summary -o summary.txt \
     || { echo "$1: it failed, or took over 45 s"; exit 1; }
   grep -q '1,600,000 samples give 1,600,000 turning points' summary.txt
+  timeout 45 "$PROGRAM" strain.csv log.csv "$(dirname "$0")/../examples/curve.csv" -f life --duty duty.csv -o life.txt \
+    || { echo "$1: the year failed, or took over 45 s"; exit 1; }
+  grep -q '^A planned year uses .* years' life.txt
 }
 
 log 6

@@ -20,10 +20,13 @@ expect_text() {
 }
 
 examples=$(dirname "$0")/../examples
-cp "$examples/log.csv" "$examples/curve.csv" .
+cp "$examples/log.csv" "$examples/curve.csv" "$examples/duty.csv" .
 awk -f "$examples/strain.awk" log.csv > strain.csv
 expect_exit 0 "$PROGRAM" strain.csv log.csv curve.csv -o result
 expect_text result 'uses 0.003% of the fatigue life'
+
+expect_exit 0 "$PROGRAM" strain.csv log.csv curve.csv --duty duty.csv -f life
+expect_text out 'would last 202 to 296 years'
 
 expect_exit 2 "$PROGRAM" strain.csv log.csv missing
 expect_text err 'no such file or folder'
