@@ -38,6 +38,10 @@ pub fn Cycle.duration(self) -> Int { @span_end - @start }
 // The maneuvers that made the cycle's peak and its valley. The strain may have rested at the first
 // point, so the one that brought it there needn't be in the span.
 pub fn Cycle.makers(self, timeline: Timeline) -> (Maneuver, Maneuver) {
+  spec peak_time = if @from > @to { @reached } else { @end }
+  spec valley_time = if @from > @to { @end } else { @reached }
+  claim timeline.ran_before(result.0, peak_time) and timeline.ran_before(result.1, valley_time)
+
   (first, second) = (timeline.maneuver_before(@reached), timeline.maneuver_before(@end))
   if @from > @to { (first, second) } else { (second, first) }
 }
@@ -271,6 +275,7 @@ spec fn describes(cycle: Cycle, counted: rainflow.Cycle, points: [Point], method
   if not (counted.from < counted.to < points.size) { return false }
   (first, second) = (points[counted.from], points[counted.to])
   (cycle.kind, cycle.start, cycle.end) == (counted.kind, first.left, second.reached)
+    and cycle.reached == first.reached
     and is_span_end(cycle.span_end, counted, points)
     and identical(
       (cycle.from, cycle.to),
@@ -349,7 +354,7 @@ pub proof fn steady_sample_changes_no_cycle(
   }
 }
 
-// A cycle that two gates both retain has the same span and the same maneuvers under each.
+// A cycle that two gates both retain has the same span, maneuvers and makers under each.
 pub proof fn gate_changes_no_span(record: Record, timeline: Timeline, method: Method, gate: F64) {
   require timeline.covers(record.start(), record.end())
 
@@ -359,6 +364,7 @@ pub proof fn gate_changes_no_span(record: Record, timeline: Timeline, method: Me
       every other in after.cycles {
         if (one.kind, one.start, one.end) == (other.kind, other.start, other.end) {
           one.span_end == other.span_end
+            and one.makers(timeline) == other.makers(timeline)
             and (every maneuver in one.maneuvers { other.maneuvers.has(maneuver) })
             and (every maneuver in other.maneuvers { one.maneuvers.has(maneuver) })
         }

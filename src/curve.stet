@@ -65,6 +65,8 @@ pub fn Curve.highest_range(self) -> F64 { @points[@points.size - 1].range }
 // The fraction of the part's life that one full cycle of this range uses. The curve is straight
 // between its points on log-log axes, and carries straight on past both ends.
 pub fn Curve.damage(self, range: F64) -> F64 {
+  tested claim not (result < 0.0)  // The prover can't follow `exp`.
+
   if range < @fatigue_limit { return 0.0 }
 
   above = @points.partition_point(point => point.range <= range).clamp(1, @points.size - 1)

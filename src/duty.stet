@@ -21,6 +21,21 @@ pub fn factor(plan: Plan?, recorded: Usage, record_length: Int) -> F64 {
   }
 }
 
+// Whether a plan is for as many runs or hours as another, or there's neither.
+pub spec fn is_at_least(more: Plan?, less: Plan?) -> Bool {
+  match (more, less) {
+    (some(:runs(a)), some(:runs(b))) | (some(:hours(a)), some(:hours(b))) => a >= b
+    else => more is none and less is none
+  }
+}
+
+pub proof fn more_has_larger_factor(less: Plan?, more: Plan?, recorded: Usage, record_length: Int) {
+  require is_at_least(more, less)
+  require recorded.runs > 0 and recorded.duration > 0 and record_length > 0
+
+  claim 0.0 <= factor(less, recorded, record_length) <= factor(more, recorded, record_length)
+}
+
 pub fn parse(text: Str, log: Timeline) -> Duty {
   var known = Map<Text, Maneuver>()
   for maneuver, name in log.names { known[unicode.name_key(name)] = maneuver }

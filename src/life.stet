@@ -61,6 +61,8 @@ fn year_table(planned: Year, log: Timeline) -> Text {
 // The rows that may do damage, with the largest most first. Equal damage can be reached by sums
 // that round differently, so the last digits don't decide a tie.
 pub fn ranked(planned: Year, log: Timeline) -> List<Row> {
+  claim is_permutation(result, planned.rows.filter(row => row.damage.most > 0.0))
+
   var rows = planned.rows.filter(row => row.damage.most > 0.0)
   rows.sort_by(row => (-to_ten_digits(row.damage.most), label(row.source, log)))
   rows

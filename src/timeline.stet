@@ -31,6 +31,9 @@ pub type Timeline {
   claim every maneuver, own in @positions {
     own.is_sorted() and every at in own { at < @runs.size and @runs[at].maneuver == maneuver }
   }
+  claim every maneuver, own in @positions {
+    own.size > 0 and own == range_list(0, @runs.size).filter(at => @runs[at].maneuver == maneuver)
+  }
 
 // Whether the runs go from `start` to `end`, and no further.
 pub spec fn Timeline.covers(self, start: Time, end: Time) -> Bool {
@@ -86,13 +89,31 @@ pub fn Timeline.maneuvers_between(self, from: Time, to: Time) -> List<Maneuver> 
 
 // The maneuver that was running just before a time in the record. At its start, that's the first.
 pub fn Timeline.maneuver_before(self, time: Time) -> Maneuver {
+  claim @ran_before(result, time)
+
   @runs[@runs.partition_point(run => run.end < time)].maneuver
+}
+
+pub spec fn Timeline.ran_before(self, maneuver: Maneuver, time: Time) -> Bool {
+  every at, run in @runs {
+    if run.start < time <= run.end or (at == 0 and time == run.start) { run.maneuver == maneuver }
+  }
 }
 
 // How often a maneuver ran within the record, and for how many microseconds in all.
 pub data Usage { runs: Int, duration: Int }
 
 pub fn Timeline.usage(self, maneuver: Maneuver) -> Usage {
+  claim result.runs == @runs.count(run => run.maneuver == maneuver)
+  claim result.duration
+    == @runs.filter(run => run.maneuver == maneuver).sum(run => run.end - run.start)
+  claim result.runs > 0 and result.duration > 0
+
+  prove every n in 0..=@runs.size {
+    range_list(0, n).filter(at => @runs[at].maneuver == maneuver).map(at => @runs[at])
+      == @runs[..n].filter(run => run.maneuver == maneuver)
+  }
+
   own = @positions[maneuver]
   Usage { runs: own.size, duration: own.sum(at => @runs[at].end - @runs[at].start) }
 }
@@ -207,12 +228,36 @@ fn Timeline.extend(edit self, start: Time, end: Time, name: Str, edit known: Map
     @positions.push([])
   }
 
+  spec before = @runs
   if @runs.last() is some(last) and last.maneuver == maneuver {
     @runs[@runs.size - 1].end = end
+    proof same_positions(before, @runs, before.size)
   } else {
     @positions[maneuver].push(@runs.size)
     @runs.push(Run { start, end, maneuver })
+    proof same_positions(before, @runs, before.size)
+    prove every other in 0..@names.size {
+      range_list(0, @runs.size).filter(at => @runs[at].maneuver == other)
+        == range_list(0, before.size).filter(at => before[at].maneuver == other)
+          + if other == maneuver { [before.size] } else { [] }
+    }
+
+    prove if maneuver == (old @names).size {
+      range_list(0, before.size).filter(at => before[at].maneuver == maneuver).size == 0
+    }
   }
+}
+
+proof fn same_positions(before: [Run], after: [Run], size: Int) {
+  require 0 <= size <= before.size <= after.size
+  require every at in 0..size { before[at].maneuver == after[at].maneuver }
+
+  claim every maneuver: Int {
+    range_list(0, size).filter(at => after[at].maneuver == maneuver)
+      == range_list(0, size).filter(at => before[at].maneuver == maneuver)
+  }
+
+  if size > 0 { same_positions(before, after, size - 1) }
 }
 
 // Returns the log's entries in order of time.

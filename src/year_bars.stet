@@ -10,9 +10,18 @@ const most_bars = 12
 
 // The rows that each bar holds. Past `most_bars`, the last has all the smallest.
 fn bars_of(ranked: [Row]) -> List<List<Row>> {
+  claim identical(result.flat_map(rows => rows), ranked)
+  claim result.size == min(ranked.size, 12)
+  claim every at in 0..result.size - 1 { result[at].size == 1 }
+
   alone = if ranked.size > most_bars { most_bars - 1 } else { ranked.size }
   var bars = List<List<Row>>()
-  for row in ranked[..alone] { bars.push([row]) }
+  for at in 0..alone {
+    invariant identical(bars.flat_map(rows => rows), ranked[..at]) and bars.size == at
+
+    bars.push([ranked[at]])
+  }
+
   if alone < ranked.size { bars.push(copy ranked[alone..]) }
   bars
 }

@@ -130,6 +130,7 @@ proof fn mean_is_under_ultimate(method: Method, first: Strain, second: Strain) {
 // A cycle's times pick out its two points, and those have just one closing point.
 proof fn one_span_each(count: Count, method: Method, other_method: Method) {
   require turning.are_in_order(count.points)
+  require identical(method.modulus, other_method.modulus)
 
   claim every one: Cycle {
     every other: Cycle {
@@ -139,6 +140,8 @@ proof fn one_span_each(count: Count, method: Method, other_method: Method) {
               and describes(other, b, count.points, other_method)
               and (one.kind, one.start, one.end) == (other.kind, other.start, other.end) {
             one.span_end == other.span_end
+              and one.reached == other.reached
+              and identical((one.from, one.to), (other.from, other.to))
           }
         }
       }
