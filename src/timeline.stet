@@ -109,11 +109,6 @@ pub fn Timeline.usage(self, maneuver: Maneuver) -> Usage {
     == @runs.filter(run => run.maneuver == maneuver).sum(run => run.end - run.start)
   claim result.runs > 0 and result.duration > 0
 
-  prove every n in 0..=@runs.size {
-    range_list(0, n).filter(at => @runs[at].maneuver == maneuver).map(at => @runs[at])
-      == @runs[..n].filter(run => run.maneuver == maneuver)
-  }
-
   own = @positions[maneuver]
   Usage { runs: own.size, duration: own.sum(at => @runs[at].end - @runs[at].start) }
 }

@@ -182,7 +182,6 @@ pub proof fn planning_more_never_lengthens_life(assessed: Assessment, less: Duty
   }
 
   if of(assessed, less) returns before and of(assessed, more) returns after {
-    prove before.factors.size == after.factors.size
     prove every at in 0..before.factors.size { 0.0 <= before.factors[at] <= after.factors[at] } by {
       duty.more_has_larger_factor(
         less.plans.get(at),
@@ -192,7 +191,6 @@ pub proof fn planning_more_never_lengthens_life(assessed: Assessment, less: Duty
       )
     }
 
-    prove before.rows.size == after.rows.size
     prove every row in before.rows { not (row.recorded < 0.0) } by {
       no_negative_damage(
         assessed.cycles.filter(cycle => source_of(cycle, assessed.timeline) == row.source)
@@ -205,6 +203,7 @@ pub proof fn planning_more_never_lengthens_life(assessed: Assessment, less: Duty
       row_grows(before.rows[at], after.rows[at], before.factors, after.factors)
     }
 
+    // At each end, a larger total gives a shorter life.
     total_grows(before.rows, after.rows)
     life_shrinks(before.damage.least, after.damage.least)
     life_shrinks(before.damage.most, after.damage.most)

@@ -16,12 +16,7 @@ fn bars_of(ranked: [Row]) -> List<List<Row>> {
 
   alone = if ranked.size > most_bars { most_bars - 1 } else { ranked.size }
   var bars = List<List<Row>>()
-  for at in 0..alone {
-    invariant identical(bars.flat_map(rows => rows), ranked[..at]) and bars.size == at
-
-    bars.push([ranked[at]])
-  }
-
+  for row in ranked[..alone] { bars.push([row]) }
   if alone < ranked.size { bars.push(copy ranked[alone..]) }
   bars
 }

@@ -9,8 +9,6 @@ proof fn scaled_alike(rows: [Row], factors: [F64], times: F64) {
   claim identical(rows.sum(row => row.damage.least), rows.sum(row => row.recorded * times))
   claim identical(rows.sum(row => row.damage.most), rows.sum(row => row.recorded * times))
 
-  prove identical(min(times, times), times) and identical(max(times, times), times)
-
   if rows.size > 0 { scaled_alike(rows[..rows.size - 1], factors, times) }
 }
 
@@ -42,12 +40,7 @@ proof fn sum_grows(a: F64, b: F64, more_a: F64, more_b: F64) {
   require not (a < 0.0) and not (b < 0.0)
   claim not (more_a + more_b < a + b)
 
-  if a.is_nan() or b.is_nan() or more_a.is_nan() or more_b.is_nan() {
-    prove (a + b).is_nan() or (more_a + more_b).is_nan()
-  } else {
-    prove a + b <= more_a + b
-    prove more_a + b <= more_a + more_b
-  }
+  if not [a, b, more_a, more_b].any(term => term.is_nan()) { prove a + b <= more_a + b }
 }
 
 proof fn row_grows(before: Row, after: Row, less: [F64], more: [F64]) {
