@@ -1,6 +1,6 @@
 # rainflow
 
-Breaks a turbine's strain record into stress cycles by rainflow counting, and shows which maneuvers use up the most fatigue life. It draws one SVG, with a heat map of damage by stress range and mean, damage bars by maneuver, and the record with its worst cycles highlighted and shown close up. A close-up has the cycle's whole span, with the swing out in red, the way back in black and the maneuvers underneath.
+Breaks a turbine's strain record into stress cycles by rainflow counting, and shows which maneuvers use up the most fatigue life. It draws one SVG, with a heat map of damage by stress range and mean, damage bars by maneuver, and the record with its worst cycles highlighted and shown close up. A close-up has the cycle's whole span, with the swing out in red, the way back in black and the maneuvers underneath. It can also say what one run or one hour of a maneuver costs, and how many years the part would last under a planned duty.
 
 Build it, and try it on a made-up day at a pumped storage station:
 
@@ -8,17 +8,19 @@ Build it, and try it on a made-up day at a pumped storage station:
     awk -f examples/strain.awk examples/log.csv > tmp/strain.csv
     tmp/main tmp/strain.csv examples/log.csv examples/curve.csv -o tmp/chart.svg
     tmp/main tmp/strain.csv examples/log.csv examples/curve.csv --format summary --ultimate 800
+    tmp/main tmp/strain.csv examples/log.csv examples/curve.csv --format life --duty examples/duty.csv
 
 Open the chart in a browser, and point at a cell or a bar for its details.
 
 ## Inputs
-The three files are CSV, in UTF-8. Columns are found by name, and others are ignored.
+The files are CSV, in UTF-8, and the duty is optional. Columns are found by name, and others are ignored.
 
 | File | Columns | |
 |-|-|-|
 | Strain record | `time`, `microstrain` | Each time is later than the one before. |
 | Operating log | `start`, `end`, `maneuver` | Entries can't overlap. A gap is shown as "(not logged)". |
 | Fatigue curve | `range_mpa`, `cycles` | Cycles to failure at two or more stress ranges, not amplitudes. A row such as `15,inf` says that ranges under 15 MPa do no damage. |
+| Duty | `maneuver`, `runs`, `hours` | Each row plans one maneuver's year (see A planned year). |
 
 Times are seconds (`12.5`), timestamps (`2027-01-08T06:00:00`), or timestamps with a zone (`2027-01-08T06:00:00+01:00`). The record and the log have to use the same kind. Use zones if the clocks change during the record.
 
@@ -26,7 +28,8 @@ Times are seconds (`12.5`), timestamps (`2027-01-08T06:00:00`), or timestamps wi
 | Option | |
 |-|-|
 | `-o`, `--out FILE` | Saves the output instead of printing it. |
-| `-f`, `--format` | `chart` (the default), `summary` as text, or `cycles` for every cycle as CSV. |
+| `-f`, `--format` | `chart` (the default), `summary` as text, `cycles` for every cycle as CSV, or `life` for a planned year as text. |
+| `--duty FILE` | The planned duty, for `life` or the chart. It can't go with `summary` or `cycles`. |
 | `--modulus GPA` | Young's modulus, which turns strain into stress. The default is 200, for steel. |
 | `--ultimate MPA` | The ultimate strength. With it, a tensile mean stress adds damage, by Goodman's rule. A record is refused if any sample's tensile stress is at or above it, since the part has broken. It puts no limit on compression. |
 | `--gate MPA` | Drops full cycles with a smaller range, as noise. By default none are dropped. |
@@ -43,15 +46,33 @@ A cycle is charged to the maneuvers that ran in its *span*. If there are several
 
 That has a limit: the span takes in all of the rise or fall that closes the loop, even the part past the first point's strain. So a small cycle early in a long rise is shared with the maneuvers that finish the rise.
 
+## A planned year
+A duty says how much each maneuver is to run in a year. This is part of examples/duty.csv:
+
+    maneuver,runs,hours
+    Turbine start,720,
+    Load rejection,2,
+    Full load,,2300
+
+A row fills just one of `runs` and `hours`, with a number from 0 to 1,000,000, so 0.1 runs is once in ten years. Names match as in the log, "(not logged)" included. A maneuver has to run within the record, and can be listed only once. The hours can't add up to more than 8,760.
+
+A *run* is an unbroken stretch of a maneuver within the record, even one that the record's edge cuts short. A maneuver's *factor* is its planned runs over its recorded runs, or its planned hours over its recorded hours. One that the duty leaves out keeps the record's pace, which is 8,760 hours over the record's length. Without `--duty`, all do.
+
+A cycle that isn't shared counts its damage times its maneuver's factor. A shared cycle goes by the maneuvers that made its peak and its valley. Each is the one that was running just before the strain reached that point, even outside the span, or the first maneuver for the record's first point. The cycle counts its damage times the smaller of their factors at *least*, and times the larger at *most*.
+
+**The range is an estimate, not a guarantee,** since another schedule pairs the peaks differently.
+
+`--format life` prints the share of the life that a year uses, and how many years that leaves. Then it lists each maneuver's recorded runs and hours, its own unshared damage per run and per hour, and its factor. Last comes the year's least and most damage, with a row for each maneuver's own cycles and for each pair of a peak and a valley. With `--duty`, the chart gains that first sentence, and those rows as bars. Past 12 bars, the last holds all the smallest. The rest of the chart still describes the record.
+
 ## What's proved, and what's tested
-The proofs start from the samples and the log entries that were read, and stop before anything is printed or drawn. Apart from the one about a broken part, they're about runs that give a result: that good input isn't refused is only tested.
+The proofs start from the samples, the log entries and the duty's rows that were read, and stop before anything is printed or drawn. Apart from the one about a broken part, they're about runs that give a result: that good input isn't refused is only tested.
 
 Proved, for every record:
 - **Turning points.** Peaks and valleys take turns, from the first sample to the last. A point's times are just when the strain reached it and when it left.
 - **Counting.** Each turning point is in one full cycle or in two half cycles, and each end of the record is in one half cycle. Before the gate, the cycles add up to exactly the rising and falling from sample to sample, and one of them runs between the highest sample and the lowest.
 - **Pairing.** A full cycle is a closed loop within the swing around it, and cycles nest and never cross. The half cycles run from one end of the record to the other, and nothing more can close among them.
 - **Spans.** A full cycle's span ends just when the strain reaches its closing point, even one that the gate drops. A half cycle's ends at its second point.
-- **The gate.** It drops the full cycles that are under it, and nothing else. Every other point is still accounted for, and the numbers of retained and dropped points are right. It changes no retained cycle's span or maneuvers.
+- **The gate.** It drops the full cycles that are under it, and nothing else. Every other point is still accounted for, and the numbers of retained and dropped points are right. It changes no retained cycle's span or maneuvers, or which made its peak and its valley.
 - **A steady rise or fall.** Adding a sample along one changes neither the strains of the turning points nor how they're paired. If it's strictly between its neighbors, or equal to both, it also changes no cycle's times, span, maneuvers or damage. One that equals just one neighbor may lengthen a rest at a turning point, and so shorten a cycle's span.
 - **The log.** Every moment of the record has one maneuver: the one that the log gives, or "(not logged)" if it gives none. Each cycle is charged to at least one maneuver, and to just those that ran in its span.
 - **Bars and cells.** Each cycle is in just one row of the summary, one bar and one cell of the heat map. A row's or a cell's damage is the sum of its own cycles', and a bar's is the sum of its rows'. That a cycle lies within its cell's edges is only tested.
@@ -59,11 +80,15 @@ Proved, for every record:
 - **The worst.** The summary's rows are in order of damage, and so are the highlighted cycles. No cycle is passed over for one that does less damage. That none is highlighted twice is only tested.
 - **A broken part.** With `--ultimate`, there's no result if any sample's stress, as it's worked out, is at or above the strength. The sample that's blamed is at the strength or over it, to within rounding, and no earlier one has reached it. That rounding never lets a stress of exactly the strength through is only tested.
 - **Goodman's rule.** It never makes a range smaller, or puts it below a smaller one about the same mean. That's for a strength from 1 to 10,000,000 MPa, and a mean that isn't within a millionth of the strength.
+- **Runs and hours.** A maneuver's recorded runs and time are those of all its unbroken stretches, and its factor is worked out from those and its own plan. The division itself, and turning time into hours, are only tested.
+- **A planned year.** Each cycle is in just one row: its maneuver's if it isn't shared, or else that of the maneuvers that ran just before its peak and its valley were reached. A row's least and most are its cycles' damage times the smaller and the larger of its factors, and the year's are the sums of the rows'. So if every factor is N, both ends are the sum of N times each row's damage in the record. That this is N times the record's total, to within rounding, is only tested.
+- **Planning more.** More runs, or more hours, for maneuvers that a duty lists never lowers the year's damage or lengthens the life, at either end, even by rounding. That takes it that no cycle's damage is negative, which is only tested.
+- **The year's bars.** Each row whose most is above zero is listed once, and is in just one of at most 12 bars. Only the last bar holds several. Their order is only tested.
 
 Only tested:
 - The counts match ASTM E1049's worked example, and its three-point method on generated records.
 - Turning strain into stress, the size of Goodman's correction right up to the strength, and looking damage up on the fatigue curve. That a larger swing never does less damage is tested on generated curves, and with Goodman's rule on three curves.
 - The bars and the heat map each add up to the total damage. They do so only to within rounding, since they add in another order.
-- That it stays quick with a long log, even if the cycles nest deeply or one swing closes them all.
-- Reading and refusing input, and saving the output whole or not at all.
+- That it stays quick with a long log and a long duty, even if the cycles nest deeply or one swing closes them all.
+- Reading and refusing input, including the duty's limit on hours, and saving the output whole or not at all.
 - All of the drawing and wording, including that the chart, the summary and the CSV show every cycle, and call the shared ones shared.
