@@ -12,9 +12,11 @@ None.
 6. A larger swing about the same mean never does less damage.
 7. Input that can't be trusted is refused, with its file and line. No row is skipped or guessed at.
 8. Neither the gate nor a sample strictly between its neighbors along a rise or fall changes a retained cycle's span or maneuvers, or which maneuvers made its peak and its valley.
-9. No life is given for a record that reaches the stated ultimate strength.
+9. No life is given for a record whose stress, offset included, reaches the stated ultimate strength.
 10. Each cycle is in a planned year just once: if every factor is N, the least and the most are both N times the record's damage.
 11. Planning more runs or hours of a maneuver never lengthens the life, at either end.
+12. The offset changes no cycle's range, count, span or maneuvers, nor which cycles the gate drops.
+13. A larger offset never gives less damage.
 
 ## Other rules
 - The first and last samples are turning points, unless the strain never moves. Then there are no points and no cycles.
@@ -23,11 +25,11 @@ None.
 - The fatigue curve is by stress range, and not by amplitude, which is half of it. Its column has to be called `range_mpa`, so that a curve of amplitudes isn't read by mistake.
 - The record is counted as it stands, and not as a block that repeats. So "would last N such records" is a little hopeful where the half cycles do much of the damage.
 - Strain is rounded to a millionth of a microstrain, and time to a microsecond. Seconds past 4 billion may be off by some microseconds. A leap second is read as the second after it. Strain beyond 100% is refused, as is a blank or NaN. A jump in time is not a gap: the strain is taken to move steadily across it.
-- Zero strain is zero stress. Any stress that was there when the gauge was zeroed has to be added to the record.
+- The stress at zero strain is the offset. So a tensile offset can get a record refused as broken, and a compressive one can let a record through that's refused without it. The stress that a refusal names includes the offset.
 - The gate never drops a half cycle, or changes a larger cycle. A point that it drops can still be a closing point.
 - The fatigue curve is straight between its points on log-log axes, and is extended past both ends. Going past the top gets a warning. Its rows may be in any order, but a larger range has to have fewer cycles.
 - With `--ultimate`, a compressive mean earns no credit. The fatigue limit applies to the corrected range, but the chart shows the measured one.
-- A stress within one part in 10^15 of the ultimate strength counts as reaching it, so that rounding can't let one that's exactly the strength through.
+- A stress within one part in 10^15 of the ultimate strength counts as reaching it, so that rounding can't let one that's exactly the strength through. An offset widens that margin by one part in 10^15 of its own size.
 - The modulus has to be from 0.001 to 2000 GPa, which catches one that's given in MPa.
 - Log entries may be in any order, and those outside the record are left out. Names that differ only in case are one maneuver.
 - The names of a cycle's maneuvers are joined with " + ". A name that has such a + of its own, or starts with a quote, is put in quotes.
