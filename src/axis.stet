@@ -9,7 +9,10 @@ pub fn covering(low: F64, high: F64, most_steps: Int) -> Axis {
   require low <= high
 
   span = if low == high { 1.0 } else { high - low }
-  (digits, exponent) = round_step(span / F64(most_steps))
+
+  // With a finer step than this, rounding could blur one edge into the next.
+  finest = 1e-14 * max(low.abs(), high.abs())
+  (digits, exponent) = round_step(max(span / F64(most_steps), finest))
   unit = Axis { first: 0, last: 1, digits, exponent }
   Axis { ..unit, first: unit.step_of(low), last: unit.step_of(high) + 1 }
 }

@@ -13,9 +13,7 @@ test "an axis has round labels" {
   expect labels(covering(7.0, 7.0, 4)) == "7 7.25"
 }
 
-test "a number is inside its step, and that's on the axis" (a: i32, b: i32) {
-  scale = each(1e-12, 0.1, 1.0)
-  (low, high) = (F64(min(a, b)) * scale, F64(max(a, b)) * scale)
+fn expect_covered(low: F64, high: F64) {
   axis = covering(low, high, 20)
   expect axis.last - axis.first <= 22
   for number in [low, high] {
@@ -23,6 +21,17 @@ test "a number is inside its step, and that's on the axis" (a: i32, b: i32) {
     expect axis.first <= step < axis.last
     expect axis.value(step) <= number < axis.value(step + 1)
   }
+}
+
+test "a number is inside its step, and that's on the axis" (a: i32, b: i32) {
+  scale = each(1e-12, 0.1, 1.0)
+  expect_covered(F64(min(a, b)) * scale, F64(max(a, b)) * scale)
+}
+
+test "so are numbers that differ only in their last bits" (a: i8, b: i8) {
+  level = each(-10_000.0, 150.0, 1000.0, 10_000.0)
+  expect_covered(level + F64(min(a, b)) * 1e-13, level + F64(max(a, b)) * 1e-13)
+  expect_covered(10_000.0, 10_000.000_000_000_002)
 }
 
 test "times are labeled to suit the length of the record" {
