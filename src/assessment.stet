@@ -11,9 +11,16 @@ import ./turning { Point }
 // No material is outside this range, and a modulus that's given in MPa by mistake is.
 pub type Modulus = F64 where 0.001 <= it <= 2000.0, "has to be from 0.001 to 2000 GPa"
 pub type Strength = F64 where it.is_finite() and it > 0.0, "has to be a number above 0"
+pub type Offset = F64 where -10_000.0 <= it <= 10_000.0, "has to be from -10,000 to 10,000 MPa"
 
 // The modulus is in GPa. Stresses are in MPa, here and everywhere else.
-pub data Method { curve: Curve, modulus: Modulus, ultimate: Strength? = none, gate: F64 = 0.0 }
+pub data Method {
+  curve: Curve,
+  modulus: Modulus,
+  offset: Offset = 0.0,  // the stress that was there when the gauge was zeroed
+  ultimate: Strength? = none,
+  gate: F64 = 0.0,
+}
 
 // `reached` is when the strain got to the cycle's first turning point, `start` is when it left, and
 // `end` is when it reached the second. Its span runs from `start` to `span_end`, and takes in a
@@ -72,7 +79,8 @@ pub fn assess(take record: Record, take timeline: Timeline, take method: Method)
   claim if fails Unassessable.reaches_ultimate(broken) {
     (old record).samples.has(broken)
       and (old method).ultimate is some(ultimate)
-      and (old method).stress(broken.strain) >= 0.999_999_999_999_999 * ultimate
+      and (old method).stress(broken.strain)
+        >= 0.999_999_999_999_999 * ultimate - 1e-15 * (old method).offset.abs()
       and every sample in (old record).samples {
         if sample.time < broken.time { not ((old method).stress(sample.strain) >= ultimate) }
       }
@@ -166,12 +174,12 @@ fn retained_cycles(count: Count, timeline: Timeline, method: Method) -> List<Cyc
       == if is_noise(counted, points, method) { noise + [counted] } else { noise }
 
     (first, second) = (count.points[counted.from], count.points[counted.to])
-    range = method.stress((second.strain - first.strain).abs())
+    range = method.stress_change((second.strain - first.strain).abs())
 
     // Gating whole cycles, after the count, leaves every other cycle just as it was.
     if counted.kind == :full and range < method.gate { continue }
 
-    mean = method.stress(first.strain + second.strain) / 2.0
+    mean = method.stress_change(first.strain + second.strain) / 2.0 + method.offset
     proof mean_is_under_ultimate(method, first.strain, second.strain)
     equivalent_range =
       method.equivalent_range(range, mean) else panic("no sample reaches the strength")
@@ -262,7 +270,8 @@ spec fn halves_at(cycle: Cycle, point: Point) -> Int {
 spec fn is_noise(counted: rainflow.Cycle, points: [Point], method: Method) -> Bool {
   counted.kind == :full
     and counted.from < counted.to < points.size
-    and method.stress((points[counted.to].strain - points[counted.from].strain).abs()) < method.gate
+    and method.stress_change((points[counted.to].strain - points[counted.from].strain).abs())
+      < method.gate
 }
 
 spec fn is_dropped(at: Int, count: Count, method: Method) -> Bool {
@@ -281,8 +290,11 @@ spec fn describes(cycle: Cycle, counted: rainflow.Cycle, points: [Point], method
       (cycle.from, cycle.to),
       (method.stress(first.strain), method.stress(second.strain)),
     )
-    and identical(cycle.range, method.stress((second.strain - first.strain).abs()))
-    and identical(cycle.mean, method.stress(first.strain + second.strain) / 2.0)
+    and identical(cycle.range, method.stress_change((second.strain - first.strain).abs()))
+    and identical(
+      cycle.mean,
+      method.stress_change(first.strain + second.strain) / 2.0 + method.offset,
+    )
     and method.equivalent_range(cycle.range, cycle.mean) is some(corrected)
     and identical(cycle.equivalent_range, corrected)
     and identical(cycle.damage, method.curve.damage(corrected) * cycle.kind.cycles())
@@ -375,17 +387,22 @@ pub proof fn gate_changes_no_span(record: Record, timeline: Timeline, method: Me
   one_span_each(rainflow.count_record(record.samples), method, Method { ..method, gate })
 }
 
+// The stress in the part when the gauge reads this strain.
+pub fn Method.stress(self, strain: Int) -> F64 { @stress_change(strain) + @offset }
+
 // Hooke's law, for a strain in the record's units. A microstrain at 1 GPa is 0.001 MPa.
-pub fn Method.stress(self, strain: Int) -> F64 {
+fn Method.stress_change(self, strain: Int) -> F64 {
   F64(strain) * @modulus / F64(1000 * record.microstrain)
 }
 
 // Rounding can leave a stress that's exactly the strength a few bits under it, as 3000 microstrain
-// at 70.1 GPa is under 210.3 MPa, so this allows for that much.
+// at 70.1 GPa is under 210.3 MPa, so this allows for that much. An offset may cancel most of the
+// gauge's stress and leave all of its rounding, so the allowance grows with the offset too.
 fn Method.reaches_ultimate(self, strain: Int) -> Bool {
   claim if @ultimate is some(ultimate) and @stress(strain) >= ultimate { result }
 
-  @ultimate is some(ultimate) and @stress(strain) >= 0.999_999_999_999_999 * ultimate
+  @ultimate is some(ultimate)
+    and @stress(strain) >= 0.999_999_999_999_999 * ultimate - 1e-15 * @offset.abs()
 }
 
 // The range about a mean of zero that does the same damage, by Goodman's rule. Compression earns no

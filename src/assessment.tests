@@ -1,4 +1,4 @@
-import ./fixtures { assess_plain, assess_with, cubic_method, is_close }
+import ./fixtures { assess_busy, assess_plain, assess_with, cubic_method, is_close, year_of }
 
 type Small = Int where -9 <= it <= 9
 
@@ -100,9 +100,11 @@ test "a larger swing or a higher mean never does less damage, with Goodman's rul
 
 type Tenths = Int where 1 <= it <= 20_000
 type Nudge = Int where -1 <= it <= 1
+type TenThousandths = Int where -100_000_000 <= it <= 100_000_000
 
 // The model works in whole ten-thousandths of an MPa, so it doesn't round. The strength is at one
-// of the stresses that a sample may have, or right beside it.
+// of the stresses that a sample may have, or right beside it. The last offset cancels nearly all of
+// that stress.
 test "a record is refused just if a sample reaches the strength" (
   first: Small,
   rest: List<Small>,
@@ -110,17 +112,20 @@ test "a record is refused just if a sample reaches the strength" (
   modulus: Tenths,
   nudge: Nudge,
   gate: Megapascals,
+  any_offset: TenThousandths,
 ) {
   microstrains = ([first, first] + rest).map(strain => 100 * strain)
-  strength = max(100 * level * modulus + nudge, 1)
+  offset = each(0, any_offset, 3 - 100 * level * modulus)
+  strength = max(100 * level * modulus + offset + nudge, 1)
   method = Method {
     ..cubic_method(),
     modulus: F64.from_decimal(modulus, -1),
+    offset: F64.from_decimal(offset, -4),
     ultimate: F64.from_decimal(strength, -4),
     gate: F64(gate),
   }
 
-  if microstrains.find_where(strain => strain * modulus >= strength) is some(at) {
+  if microstrains.find_where(strain => strain * modulus + offset >= strength) is some(at) {
     broken = Sample { time: at * clock.second, strain: microstrains[at] * record.microstrain }
     expect assess_with(method, microstrains) fails Unassessable.reaches_ultimate(sample)
       and sample == broken
@@ -202,4 +207,65 @@ test "filling in a record along straight lines changes no cycle" (rest: List<Sma
   runs = timeline.parse(log, :seconds, 0, record.parse(plain).end())
   expect assess(record.parse(padded), runs, cubic_method()).cycles
     == assess(record.parse(plain), runs, cubic_method()).cycles
+}
+
+test "Goodman's rule goes by the mean with its offset, and still gives compression no credit" {
+  method = Method { ..cubic_method(), ultimate: 400.0 }
+  expect is_close(assess_with(Method { ..method, offset: 300.0 }, [-150, -50]).damage, 0.5 * 8e-6)
+  expect is_close(assess_with(Method { ..method, offset: -500.0 }, [350, 450]).damage, 0.5 * 1e-6)
+}
+
+test "an offset does just what rewriting the record would" (rest: List<Stress>, offset: Stress) {
+  stresses = [0, 1] + rest.map(stress => Int(stress))
+  method = Method { ..cubic_method(), ultimate: 801.0, gate: each(0.0, 100.0) }
+  expect assess_with(Method { ..method, offset: F64(offset) }, stresses).cycles
+    == assess_with(method, stresses.map(stress => stress + offset)).cycles
+}
+
+// These stresses are rounded, and the gate is exactly a range that a cycle may have. So a range
+// that was worked out from the offset stresses could fall on its other side.
+test "without a strength, an offset moves each cycle's from, to and mean, and nothing else" (
+  rest: List<Small>,
+  modulus: Tenths,
+  gate: Small,
+  ten_thousandths: TenThousandths,
+) {
+  microstrains = [0, 1] + rest.map(strain => Int(strain))
+  log = List.filled_by(microstrains.size, at => "{at},{at + 1},M{at / 2 % 5}\n").join("")
+  ungated = Method { ..cubic_method(), modulus: F64.from_decimal(modulus, -1) }
+  method = Method { ..ungated, gate: ungated.stress(gate.abs() * record.microstrain) }
+  offset = F64.from_decimal(ten_thousandths, -4)
+
+  plain = assess_with(method, microstrains, log)
+  moved = assess_with(Method { ..method, offset }, microstrains, log)
+  expect moved.cycles == plain.cycles.map(cycle => Cycle {
+    ..cycle,
+    from: cycle.from + offset,
+    to: cycle.to + offset,
+    mean: cycle.mean + offset,
+  })
+
+  expect (moved.damage, moved.gated_points) == (plain.damage, plain.gated_points)
+}
+
+type Static = Int where -300 <= it <= 50
+
+// The record's stresses run from -100 to 199 MPa, and its strength is 300.
+test "a larger offset never gives less damage, in a cycle, a record or a year, to the last bit" (
+  seed: u8,
+  offset: Static,
+  more: Amplitude,
+) {
+  busy = assess_busy(seed, 4)
+  rows = each("400,4.3e4\n82,5e6\n45,1e8\n15,inf\n", "60,1e7\n60,inf\n90,9e6\n180,1e3\n")
+  method = Method { ..busy.method, curve: curve.parse("range_mpa,cycles\n{rows}") }
+  larger = F64(offset) + F64(more) * each(1e-14, 1e-7, 0.16)
+  before = assess(busy.record, busy.timeline, Method { ..method, offset: F64(offset) })
+  after = assess(busy.record, busy.timeline, Method { ..method, offset: larger })
+  for at, cycle in before.cycles { expect cycle.damage <= after.cycles[at].damage }
+  expect before.damage <= after.damage
+
+  duty_rows = "M0,2,\nM1,700,\nM2,,3000\n"
+  (less, greater) = (year_of(before, duty_rows).damage, year_of(after, duty_rows).damage)
+  expect less.least <= greater.least and less.most <= greater.most
 }

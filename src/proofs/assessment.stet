@@ -124,13 +124,15 @@ proof fn neighbors_add_up(done: Int, size: Int) {
 proof fn mean_is_under_ultimate(method: Method, first: Strain, second: Strain) {
   require not method.reaches_ultimate(first) and not method.reaches_ultimate(second)
 
-  claim if method.ultimate is some(ultimate) { method.stress(first + second) / 2.0 < ultimate }
+  claim if method.ultimate is some(ultimate) {
+    method.stress_change(first + second) / 2.0 + method.offset < ultimate
+  }
 }
 
 // A cycle's times pick out its two points, and those have just one closing point.
 proof fn one_span_each(count: Count, method: Method, other_method: Method) {
   require turning.are_in_order(count.points)
-  require identical(method.modulus, other_method.modulus)
+  require identical((method.modulus, method.offset), (other_method.modulus, other_method.offset))
 
   claim every one: Cycle {
     every other: Cycle {
