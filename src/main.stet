@@ -5,7 +5,7 @@
 import cli
 import io
 import system
-import ./assessment { Assessment, Method, Modulus, Strength }
+import ./assessment { Assessment, Method, Modulus, Offset, Strength }
 import ./chart
 import ./curve
 import ./duty { Duty }
@@ -31,6 +31,7 @@ data Options {
   format: Format = :chart,   // what to make
   worst: Size = 5,           // how many cycles the chart highlights
   modulus: Modulus = 200.0,  // Young's modulus
+  offset: Offset = 0.0,      // static stress when the gauge was zeroed, with tension positive
   ultimate: Strength?,       // ultimate strength, for Goodman's rule and to refuse a broken part
   gate: Gate = 0.0,          // drop full cycles with a smaller range, as noise
 } where duty is none or format is :chart | :life, "--duty only goes with the formats chart and life"
@@ -44,6 +45,7 @@ Options is cli.Cli {
   format as "-f --format",
   worst as "--worst N",
   modulus as "--modulus GPA",
+  offset as "--offset MPA",
   ultimate as "--ultimate MPA",
   gate as "--gate MPA"
 }
@@ -74,6 +76,7 @@ fn assess_inputs(options: Options) -> Assessment {
   method = Method {
     curve: fatigue,
     modulus: options.modulus,
+    offset: options.offset,
     ultimate: options.ultimate,
     gate: options.gate,
   }

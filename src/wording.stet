@@ -100,12 +100,14 @@ fn noun(count: Int, singular: Str) -> Text {
 }
 
 pub fn assumptions(assessed: Assessment) -> Text {
-  correction = match assessed.method.ultimate {
+  method = assessed.method
+  offset = if method.offset == 0.0 { "" } else { ", an offset of {method.offset} MPa" }
+  correction = match method.ultimate {
     some(ultimate) => "Goodman's correction for an ultimate strength of {ultimate} MPa"
     none => "no correction for mean stress"
   }
 
-  "Miner's rule, with a modulus of {assessed.method.modulus} GPa and {correction}."
+  "Miner's rule, with a modulus of {method.modulus} GPa{offset} and {correction}."
 }
 
 // What a reader should know before trusting the result.
