@@ -1,4 +1,7 @@
-import ./fixtures { assess_busy, assess_plain, year_of }
+import ./assessment { Method }
+import ./fixtures { assess_busy, assess_plain, assess_with, cubic_method, year_of }
+import ./record
+import ./timeline
 
 type Microstrain = Int where -1_000_000 <= it <= 1_000_000
 
@@ -37,6 +40,31 @@ test "any record can be drawn" (first: Microstrain, rest: List<Microstrain>) {
   stresses.extend(rest.map(stress => Int(stress)))
   drawn = draw(assess_plain(stresses, "0,1.5,Start\n3,9,Run\n"), 5)
   expect not drawn.contains("NaN") and not drawn.contains("width=\"-")
+}
+
+type Stress = Int where -300 <= it <= 300
+
+test "an offset is drawn just as a rewritten record is, in the heat map, trace and close-ups" (
+  rest: List<Stress>,
+  offset: Stress,
+) {
+  stresses = [0, 90, 30, 120] + rest.map(stress => Int(stress))
+  (method, log) = (Method { ..cubic_method(), ultimate: 601.0 }, "0,1.5,Start\n3,9,Run\n")
+  moved = assess_with(Method { ..method, offset: F64(offset) }, stresses, log)
+  rewritten = assess_with(method, stresses.map(stress => stress + offset), log)
+  expect draw(moved, 5, year_of(moved, "")).replace(", an offset of {offset} MPa", "")
+    == draw(rewritten, 5, year_of(rewritten, ""))
+}
+
+test "the smallest swings can be drawn about the largest offsets" (millionths: List<i8>) {
+  var text = "time,microstrain\n-2,0\n-1,0.000002\n"
+  for second, strain in millionths { text.add("{second},{strain}e-6\n") }
+  strains = record.parse(text)
+  log = timeline.parse("start,end,maneuver\n", :seconds, strains.start(), strains.end())
+  method = Method { ..cubic_method(), modulus: each(0.001, 0.1), offset: each(-1e4, 150.0, 1e4) }
+  drawn = draw(assessment.assess(strains, log, method), 5)
+  expect not drawn.contains("NaN") and not drawn.contains("Infinity")
+  expect not drawn.contains("width=\"-")
 }
 
 // The numbers in each tip that starts with one of these words.

@@ -28,3 +28,8 @@ awk -v day="$in_record" -v year="$in_year" 'BEGIN { exit !(year > 361 * day && y
 run --duty "$examples/duty.csv" -o planned.svg
 grep -q 'A planned year uses .* to .* years' planned.svg
 [ "$(wc -c < planned.svg)" -lt 400000 ]
+
+# Without a strength, an offset changes nothing in the summary but the line on the method.
+run -f summary --offset 150 -o loaded.txt
+sed 's/, an offset of 150 MPa//' loaded.txt | cmp - summary.txt
+grep -q 'an offset of 150 MPa' loaded.txt

@@ -28,8 +28,18 @@ expect_text result 'uses 0.003% of the fatigue life'
 expect_exit 0 "$PROGRAM" strain.csv log.csv curve.csv --duty duty.csv -f life
 expect_text out 'would last 202 to 296 years'
 
+expect_exit 0 "$PROGRAM" strain.csv log.csv curve.csv --duty duty.csv -f life --ultimate 800
+expect_text out 'would last 178 to 275 years'
+
+expect_exit 0 "$PROGRAM" strain.csv log.csv curve.csv --duty duty.csv -f life --ultimate 800 --offset 150
+expect_text out 'would last 86.6 to 131 years'
+
+expect_exit 2 "$PROGRAM" strain.csv log.csv curve.csv --offset ''
+expect_text err offset
+
 expect_exit 2 "$PROGRAM" strain.csv log.csv missing
 expect_text err 'no such file or folder'
 
 expect_exit 0 "$PROGRAM" --help
 expect_text out usage
+expect_text out '--offset MPA'
