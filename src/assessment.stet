@@ -360,7 +360,7 @@ pub proof fn steady_sample_changes_no_cycle(
 
   // Nor can it be the only sample to reach the strength, since one of its neighbors is as high.
   spec highest = max(plain.samples[at - 1].strain, plain.samples[at].strain)
-  prove method.stress(padded.samples[at].strain) <= method.stress(highest)
+  stress_rises(method, padded.samples[at].strain, highest)
   prove if plain.samples.all(sample => not method.reaches_ultimate(sample.strain)) {
     padded.samples.first_where(sample => method.reaches_ultimate(sample.strain)) is none
   }

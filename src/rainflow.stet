@@ -31,6 +31,11 @@ pub fn count(strains: [Strain]) -> List<Cycle> {
   // On its way from one of a cycle's turning points to the other, the strain never passes either.
   claim every cycle in result { is_swing(strains, cycle.from, cycle.to) }
 
+  // A cycle's two points are never at the same strain.
+  claim if alternates(strains) {
+    every cycle in result { strains[cycle.from] != strains[cycle.to] }
+  }
+
   // A full cycle lies within the swing around it: the strain came from at least as far as the
   // cycle's second point, and then goes back at least as far as its first.
   claim every cycle in result {

@@ -6,6 +6,9 @@ spec fn is_sound(count: Count) -> Bool {
   turning.are_in_order(count.points)
     and (every counted in count.cycles { counted.from < counted.to < count.points.size })
     and (every counted in count.cycles {
+      count.points[counted.from].strain != count.points[counted.to].strain
+    })
+    and (every counted in count.cycles {
       rainflow.ends_span(counted.span_end, counted, count.points.map(point => point.strain))
     })
     and (every at in 0..count.points.size {
@@ -122,11 +125,29 @@ proof fn neighbors_add_up(done: Int, size: Int) {
 
 // So Goodman's rule has an answer for every cycle of a record that isn't refused.
 proof fn mean_is_under_ultimate(method: Method, first: Strain, second: Strain) {
+  require first != second
   require not method.reaches_ultimate(first) and not method.reaches_ultimate(second)
 
   claim if method.ultimate is some(ultimate) {
     method.stress_change(first + second) / 2.0 + method.offset < ultimate
   }
+
+  spec highest = max(first, second)
+  mean_is_under_peak(method, min(first, second), highest)
+  prove method.stress_change(first + second) / 2.0 + method.offset <= method.stress(highest)
+}
+
+// Strains are whole numbers, and half of one is more than rounding can make up.
+proof fn mean_is_under_peak(method: Method, valley: Strain, peak: Strain) {
+  require valley < peak
+  claim method.stress_change(valley + peak) / 2.0 <= method.stress_change(peak)
+}
+
+proof fn stress_rises(method: Method, lower: Strain, higher: Strain) {
+  require lower <= higher
+  claim method.stress(lower) <= method.stress(higher)
+
+  prove method.stress_change(lower) <= method.stress_change(higher)
 }
 
 // A cycle's times pick out its two points, and those have just one closing point.
