@@ -117,6 +117,14 @@ pub fn assess(take record: Record, take timeline: Timeline, take method: Method)
     }
   }
 
+  // And each one that was counted and isn't under the gate is there.
+  claim if succeeds {
+    every counted in whole.cycles {
+      is_noise(counted, points, method)
+        or any cycle in result.cycles { describes(cycle, counted, points, method) }
+    }
+  }
+
   claim if succeeds {
     every i in 1..result.cycles.size { result.cycles[i - 1].start <= result.cycles[i].start }
   }
@@ -385,6 +393,65 @@ pub proof fn gate_changes_no_span(record: Record, timeline: Timeline, method: Me
   }
 
   one_span_each(rainflow.count_record(record.samples), method, Method { ..method, gate })
+}
+
+// Under any two offsets, the gate drops as many points, and each cycle under one is a cycle under
+// the other, with the same range, count, span and maneuvers. The larger offset corrects it no less.
+pub proof fn offset_changes_no_cycle(
+  record: Record,
+  timeline: Timeline,
+  method: Method,
+  offset: Offset,
+) {
+  spec moved = Method { ..method, offset }
+
+  require timeline.covers(record.start(), record.end())
+
+  claim if assess(record, timeline, method) returns before
+      and assess(record, timeline, moved) returns after {
+    (after.retained_points, after.gated_points) == (before.retained_points, before.gated_points)
+  }
+
+  claim if assess(record, timeline, method) returns before
+      and assess(record, timeline, moved) returns after {
+    every one in before.cycles {
+      any other in after.cycles {
+        is_same_swing(one, other) and is_corrected_no_less(one, other, method, offset)
+      }
+    }
+  }
+
+  spec whole = rainflow.count_record(record.samples)
+  same_noise(whole, method, offset)
+  if assess(record, timeline, method) returns before
+      and assess(record, timeline, moved) returns after {
+    prove every one in before.cycles {
+      any other in after.cycles {
+        is_same_swing(one, other) and is_corrected_no_less(one, other, method, offset)
+      }
+    } by {
+      has_twin(one, after.cycles, whole, timeline, method, offset)
+    }
+  }
+}
+
+spec fn is_same_swing(one: Cycle, other: Cycle) -> Bool {
+  (one.kind, one.start, one.end) == (other.kind, other.start, other.end)
+    and (one.reached, one.span_end) == (other.reached, other.span_end)
+    and identical(one.range, other.range)
+    and (every maneuver in one.maneuvers { other.maneuvers.has(maneuver) })
+    and (every maneuver in other.maneuvers { one.maneuvers.has(maneuver) })
+}
+
+// `other` has `offset` in place of the method's. Without a strength, it does the same damage. With
+// one, this has the limits of `larger_swing_stays_larger`.
+spec fn is_corrected_no_less(one: Cycle, other: Cycle, method: Method, offset: F64) -> Bool {
+  ultimate = method.ultimate else return identical(one.damage, other.damage)
+  if method.offset <= offset and 1.0 <= ultimate <= 1e7 and other.mean <= 0.999999 * ultimate {
+    one.equivalent_range <= other.equivalent_range
+  } else {
+    true
+  }
 }
 
 // The stress in the part when the gauge reads this strain.

@@ -1,4 +1,5 @@
-// Why the turning points still add up after the gate, and why no mean reaches the strength.
+// Why the turning points still add up after the gate, why no mean reaches the strength, and why the
+// offset changes no cycle.
 part of assessment
 
 // What's needed of `rainflow.count_record`.
@@ -42,6 +43,10 @@ spec fn are_retained(
       any counted in all {
         not is_noise(counted, points, method) and describes(cycle, counted, points, method)
       }
+    })
+    and (every counted in all {
+      is_noise(counted, points, method)
+        or any cycle in cycles { describes(cycle, counted, points, method) }
     })
 }
 
@@ -170,4 +175,97 @@ proof fn one_span_each(count: Count, method: Method, other_method: Method) {
       }
     }
   }
+}
+
+proof fn same_noise(count: Count, method: Method, offset: Offset) {
+  spec moved = Method { ..method, offset }
+  claim range_list(0, count.points.size).count(at => is_dropped(at, count, method))
+    == range_list(0, count.points.size).count(at => is_dropped(at, count, moved))
+
+  prove every counted in count.cycles {
+    is_noise(counted, count.points, method) == is_noise(counted, count.points, moved)
+  }
+
+  prove every at in 0..count.points.size {
+    is_dropped(at, count, method) == is_dropped(at, count, moved)
+  }
+}
+
+// What was counted as `one` is also among the cycles under another offset.
+proof fn has_twin(
+  one: Cycle,
+  others: [Cycle],
+  count: Count,
+  timeline: Timeline,
+  method: Method,
+  offset: Offset,
+) {
+  spec moved = Method { ..method, offset }
+  spec points = count.points
+
+  require is_fairly_charged(one, timeline)
+  require every other in others { is_fairly_charged(other, timeline) }
+  require any counted in count.cycles {
+    not is_noise(counted, points, method) and describes(one, counted, points, method)
+  }
+
+  require every counted in count.cycles {
+    is_noise(counted, points, moved)
+      or any other in others { describes(other, counted, points, moved) }
+  }
+
+  claim any other in others {
+    is_same_swing(one, other) and is_corrected_no_less(one, other, method, offset)
+  }
+
+  prove every counted in count.cycles {
+    every other in others {
+      if describes(one, counted, points, method) and describes(other, counted, points, moved) {
+        is_same_swing(one, other) and is_corrected_no_less(one, other, method, offset)
+      }
+    }
+  } by {
+    if describes(one, counted, points, method) and describes(other, counted, points, moved) {
+      are_twins(one, other, counted, points, timeline, method, offset)
+    }
+  }
+}
+
+proof fn are_twins(
+  one: Cycle,
+  other: Cycle,
+  counted: rainflow.Cycle,
+  points: [Point],
+  timeline: Timeline,
+  method: Method,
+  offset: Offset,
+) {
+  require is_fairly_charged(one, timeline) and is_fairly_charged(other, timeline)
+  require describes(one, counted, points, method)
+  require describes(other, counted, points, Method { ..method, offset })
+
+  claim is_same_swing(one, other)
+  claim is_corrected_no_less(one, other, method, offset)
+
+  if method.ultimate is some(ultimate)
+      and method.offset <= offset
+      and 1.0 <= ultimate <= 1e7
+      and other.mean <= 0.999999 * ultimate {
+    prove 0.0 <= one.range <= 1e7
+    prove -1e7 <= one.mean <= other.mean
+    higher_mean_corrects_more(one.range, one.mean, other.mean, ultimate)
+  }
+}
+
+proof fn higher_mean_corrects_more(range: F64, lower: F64, higher: F64, ultimate: F64) {
+  spec wide = 1.0 - max(lower, 0.0) / ultimate
+  spec narrow = 1.0 - max(higher, 0.0) / ultimate
+
+  require 0.0 <= range <= 1e7 and 1.0 <= ultimate <= 1e7
+  require -1e7 <= lower <= higher <= 0.999999 * ultimate
+
+  claim range / wide <= range / narrow
+
+  prove max(lower, 0.0) / ultimate <= max(higher, 0.0) / ultimate
+  prove 1e-7 <= narrow <= wide <= 1.0
 }
