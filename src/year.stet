@@ -206,6 +206,6 @@ pub proof fn planning_more_never_lengthens_life(assessed: Assessment, less: Duty
     // At each end, a larger total gives a shorter life.
     total_grows(before.rows, after.rows)
     life_shrinks(before.damage.least, after.damage.least)
-    life_shrinks(before.damage.most, after.damage.most)
+    life_shrinks(before.damage.most, after.damage.most)  // This is the shortest life.
   }
 }

@@ -181,14 +181,6 @@ proof fn same_noise(count: Count, method: Method, offset: Offset) {
   spec moved = Method { ..method, offset }
   claim range_list(0, count.points.size).count(at => is_dropped(at, count, method))
     == range_list(0, count.points.size).count(at => is_dropped(at, count, moved))
-
-  prove every counted in count.cycles {
-    is_noise(counted, count.points, method) == is_noise(counted, count.points, moved)
-  }
-
-  prove every at in 0..count.points.size {
-    is_dropped(at, count, method) == is_dropped(at, count, moved)
-  }
 }
 
 // What was counted as `one` is also among the cycles under another offset.
