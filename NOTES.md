@@ -39,7 +39,7 @@ None.
 - If maneuvers tie for the most damage, the headline names just one.
 - A cycle that does no damage is never highlighted.
 - `--out` can't name one of the inputs, and the duty is one.
-- A duty's hours are added up as exact decimals, so 8759.7, 0.1 and 0.2 just fill a year. Rows that give runs, and maneuvers that are left out, don't count toward the 8,760.
+- A duty's hours are added up as exact decimals, so 8759.7, 0.1 and 0.2 just fill a year.
 - A duty with no rows is allowed, and every maneuver keeps the record's pace.
 - A year's rows tie if their most is the same to ten significant digits, so that rounding doesn't choose their order. Their text is then compared by code point, with capitals first.
 - The share of the life and the years are each given once if their own two ends read the same. The unit is always "years", even for 1 or less.

@@ -31,7 +31,8 @@ Times are seconds (`12.5`), timestamps (`2027-01-08T06:00:00`), or timestamps wi
 | `-f`, `--format` | `chart` (the default), `summary` as text, `cycles` for every cycle as CSV, or `life` for a planned year as text. |
 | `--duty FILE` | The planned duty, for `life` or the chart. It can't go with `summary` or `cycles`. |
 | `--modulus GPA` | Young's modulus, which turns strain into stress. The default is 200, for steel. |
-| `--ultimate MPA` | The ultimate strength. With it, a tensile mean stress adds damage, by Goodman's rule. A record is refused if any sample's tensile stress is at or above it, since the part has broken. It puts no limit on compression. |
+| `--offset MPA` | The static stress that was there when the gauge was zeroed, from -10,000 to 10,000, with tension positive. The default is 0. It's added to each cycle's from, to and mean, and so to the heat map's means, the trace and the close-ups. It changes the damage only with `--ultimate`. |
+| `--ultimate MPA` | The ultimate strength. With it, a tensile mean stress adds damage, by Goodman's rule. A record is refused if any sample's tensile stress, offset included, is at or above it, since the part has broken. It puts no limit on compression. |
 | `--gate MPA` | Drops full cycles with a smaller range, as noise. By default none are dropped. |
 | `--worst N` | How many cycles the chart highlights. The default is 5. |
 
@@ -54,7 +55,7 @@ A duty says how much each maneuver is to run in a year. This is part of examples
     Load rejection,2,
     Full load,,2300
 
-A row fills just one of `runs` and `hours`, with a number from 0 to 1,000,000, so 0.1 runs is once in ten years. Names match as in the log, "(not logged)" included. A maneuver has to run within the record, and can be listed only once. The hours can't add up to more than 8,760.
+A row fills just one of `runs` and `hours`, with a number from 0 to 1,000,000, so 0.1 runs is once in ten years. Names match as in the log, "(not logged)" included. A maneuver has to run within the record, and can be listed only once. The hours can't add up to more than 8,760. Only rows of hours count toward that: a duty's runs, and the maneuvers that it leaves out, aren't checked to fit in a year, and there's no warning if they don't.
 
 A *run* is an unbroken stretch of a maneuver within the record, even one that the record's edge cuts short. A maneuver's *factor* is its planned runs over its recorded runs, or its planned hours over its recorded hours. One that the duty leaves out keeps the record's pace, which is 8,760 hours over the record's length. Without `--duty`, all do.
 
@@ -73,12 +74,13 @@ Proved, for every record:
 - **Pairing.** A full cycle is a closed loop within the swing around it, and cycles nest and never cross. The half cycles run from one end of the record to the other, and nothing more can close among them.
 - **Spans.** A full cycle's span ends just when the strain reaches its closing point, even one that the gate drops. A half cycle's ends at its second point.
 - **The gate.** It drops the full cycles that are under it, and nothing else. Every other point is still accounted for, and the numbers of retained and dropped points are right. It changes no retained cycle's span or maneuvers, or which made its peak and its valley.
+- **The offset.** It's added to each cycle's from, to and mean. It changes no cycle's range, count, times, span or maneuvers, nor which cycles the gate drops. Without `--ultimate`, it changes no cycle's damage. With it, a larger offset never gives a cycle a smaller corrected range, for the strengths and means under Goodman's rule below. That it then never gives less damage is only tested.
 - **A steady rise or fall.** Adding a sample along one changes neither the strains of the turning points nor how they're paired. If it's strictly between its neighbors, or equal to both, it also changes no cycle's times, span, maneuvers or damage. One that equals just one neighbor may lengthen a rest at a turning point, and so shorten a cycle's span.
 - **The log.** Every moment of the record has one maneuver: the one that the log gives, or "(not logged)" if it gives none. Each cycle is charged to at least one maneuver, and to just those that ran in its span.
 - **Bars and cells.** Each cycle is in just one row of the summary, one bar and one cell of the heat map. A row's or a cell's damage is the sum of its own cycles', and a bar's is the sum of its rows'. That a cycle lies within its cell's edges is only tested.
 - **Damage.** A cycle's damage is what the curve gives for its corrected range, or half of that for a half cycle. The total is the sum of the cycles'.
 - **The worst.** The summary's rows are in order of damage, and so are the highlighted cycles. No cycle is passed over for one that does less damage. That none is highlighted twice is only tested.
-- **A broken part.** With `--ultimate`, there's no result if any sample's stress, as it's worked out, is at or above the strength. The sample that's blamed is at the strength or over it, to within rounding, and no earlier one has reached it. That rounding never lets a stress of exactly the strength through is only tested.
+- **A broken part.** With `--ultimate`, there's no result if any sample's stress, as it's worked out with the offset, is at or above the strength. The sample that's blamed is at the strength or over it, to within rounding, and no earlier one has reached it. That rounding never lets a stress of exactly the strength through is only tested.
 - **Goodman's rule.** It never makes a range smaller, or puts it below a smaller one about the same mean. That's for a strength from 1 to 10,000,000 MPa, and a mean that isn't within a millionth of the strength.
 - **Runs and hours.** A maneuver's recorded runs and time are those of all its unbroken stretches, and its factor is worked out from those and its own plan. The division itself, and turning time into hours, are only tested.
 - **A planned year.** Each cycle is in just one row: its maneuver's if it isn't shared, or else that of the maneuvers that ran just before its peak and its valley were reached. A row's least and most are its cycles' damage times the smaller and the larger of its factors, and the year's are the sums of the rows'. So if every factor is N, both ends are the sum of N times each row's damage in the record. That this is N times the record's total, to within rounding, is only tested.
@@ -88,6 +90,7 @@ Proved, for every record:
 Only tested:
 - The counts match ASTM E1049's worked example, and its three-point method on generated records.
 - Turning strain into stress, the size of Goodman's correction right up to the strength, and looking damage up on the fatigue curve. That a larger swing never does less damage is tested on generated curves, and with Goodman's rule on three curves.
+- That a larger offset never gives less damage, in a cycle, a record or a planned year. And that an offset gives the same cycles and the same chart as rewriting the record would.
 - The bars and the heat map each add up to the total damage. They do so only to within rounding, since they add in another order.
 - That it stays quick with a long log and a long duty, even if the cycles nest deeply or one swing closes them all.
 - Reading and refusing input, including the duty's limit on hours, and saving the output whole or not at all.

@@ -294,10 +294,8 @@ spec fn describes(cycle: Cycle, counted: rainflow.Cycle, points: [Point], method
   (cycle.kind, cycle.start, cycle.end) == (counted.kind, first.left, second.reached)
     and cycle.reached == first.reached
     and is_span_end(cycle.span_end, counted, points)
-    and identical(
-      (cycle.from, cycle.to),
-      (method.stress(first.strain), method.stress(second.strain)),
-    )
+    and identical(cycle.from, method.stress_change(first.strain) + method.offset)
+    and identical(cycle.to, method.stress_change(second.strain) + method.offset)
     and identical(cycle.range, method.stress_change((second.strain - first.strain).abs()))
     and identical(
       cycle.mean,
