@@ -391,18 +391,9 @@ pub proof fn gate_changes_no_span(record: Record, timeline: Timeline, method: Me
   }
 
   one_span_each(rainflow.count_record(record.samples), method, Method { ..method, gate })
-
-  // A cycle's makers go by just its times and its two stresses.
   if assess(record, timeline, method) returns before
       and assess(record, timeline, Method { ..method, gate }) returns after {
-    prove every one in before.cycles {
-      every other in after.cycles {
-        if (one.kind, one.start, one.end) == (other.kind, other.start, other.end) {
-          (one.reached, one.span_end) == (other.reached, other.span_end)
-            and identical((one.from, one.to), (other.from, other.to))
-        }
-      }
-    }
+    charged_alike(before.cycles, after.cycles, timeline)
   }
 }
 

@@ -177,6 +177,20 @@ proof fn one_span_each(count: Count, method: Method, other_method: Method) {
   }
 }
 
+proof fn charged_alike(ones: [Cycle], others: [Cycle], timeline: Timeline) {
+  require every one in ones { is_fairly_charged(one, timeline) }
+  require every other in others { is_fairly_charged(other, timeline) }
+
+  claim every one in ones {
+    every other in others {
+      if (one.start, one.span_end) == (other.start, other.span_end) {
+        (every maneuver in one.maneuvers { other.maneuvers.has(maneuver) })
+          and (every maneuver in other.maneuvers { one.maneuvers.has(maneuver) })
+      }
+    }
+  }
+}
+
 proof fn same_noise(count: Count, method: Method, offset: Offset) {
   spec moved = Method { ..method, offset }
   claim range_list(0, count.points.size).count(at => is_dropped(at, count, method))
