@@ -66,7 +66,10 @@ A cycle that isn't shared counts its damage times its maneuver's factor. A share
 `--format life` prints the share of the life that a year uses, and how many years that leaves. Then it lists each maneuver's recorded runs and hours, its own unshared damage per run and per hour, and its factor. Last comes the year's least and most damage, with a row for each maneuver's own cycles and for each pair of a peak and a valley. With `--duty`, the chart gains that first sentence, and those rows as bars. Past 12 bars, the last holds all the smallest. The rest of the chart still describes the record.
 
 ## What's proved, and what's tested
-The proofs start from the samples, the log entries and the duty's rows that were read, and stop before anything is printed or drawn. Apart from the one about a broken part, they're about runs that give a result: that good input isn't refused is only tested.
+The proofs cover the work in the middle: after the files and options have been read, and before anything is printed or drawn. They share three gaps:
+- **The formulas are only tested.** Those turn strain into stress, apply Goodman's rule, look damage up on the curve, and work out a maneuver's factor and the years of life. So it's proved which cycles there are and where their damage goes, but not that a damage or a life is the right number.
+- **Stresses are compared after rounding.** A cycle that's exactly at the gate, the fatigue limit or a cell's edge can fall on the wrong side of it. REVIEWS.md has examples.
+- **That good input isn't refused is only tested.**
 
 Proved, for every record:
 - **Turning points.** Peaks and valleys take turns, from the first sample to the last. A point's times are just when the strain reached it and when it left.
@@ -74,24 +77,24 @@ Proved, for every record:
 - **Pairing.** A full cycle is a closed loop within the swing around it, and cycles nest and never cross. The half cycles run from one end of the record to the other, and nothing more can close among them.
 - **Spans.** A full cycle's span ends just when the strain reaches its closing point, even one that the gate drops. A half cycle's ends at its second point.
 - **The gate.** It drops the full cycles that are under it, and nothing else. Every other point is still accounted for, and the numbers of retained and dropped points are right. It changes no retained cycle's span or maneuvers, or which made its peak and its valley.
-- **The offset.** It's added to each cycle's from, to and mean. It changes no cycle's range, count, times, span or maneuvers, nor which cycles the gate drops. Without `--ultimate`, it changes no cycle's damage. With it, a larger offset never gives a cycle a smaller corrected range, for the strengths and means under Goodman's rule below. That it then never gives less damage is only tested.
+- **The offset.** It's added to each cycle's from, to and mean. It changes no cycle's range, count, times, span or maneuvers, nor which cycles the gate drops. Without `--ultimate`, it changes no cycle's damage.
+- **Goodman's rule.** It turns a cycle's range into its *corrected range*, which is never smaller. Of two cycles about the same mean, the larger never gets the smaller corrected range. A larger offset never lowers a corrected range. All of that is for a strength from 1 to 10,000,000 MPa, and a mean that isn't within a millionth of the strength.
+- **Damage.** A cycle's damage is what the curve gives for its corrected range, times its count. The total is the sum of the cycles'. That a full cycle counts 1 and a half cycle 0.5 is only tested.
+- **A broken part.** With `--ultimate`, there's no result if any sample's tensile stress, offset included, is at or above the strength. The refusal names the first sample to reach it, to within rounding. That rounding never lets a stress of exactly the strength through is only tested.
 - **A steady rise or fall.** Adding a sample along one changes neither the strains of the turning points nor how they're paired. If it's strictly between its neighbors, or equal to both, it also changes no cycle's times, span, maneuvers or damage. One that equals just one neighbor may lengthen a rest at a turning point, and so shorten a cycle's span.
 - **The log.** Every moment of the record has one maneuver: the one that the log gives, or "(not logged)" if it gives none. Each cycle is charged to at least one maneuver, and to just those that ran in its span.
-- **Bars and cells.** Each cycle is in just one row of the summary, one bar and one cell of the heat map. A row's or a cell's damage is the sum of its own cycles', and a bar's is the sum of its rows'. That a cycle lies within its cell's edges is only tested.
-- **Damage.** A cycle's damage is what the curve gives for its corrected range, or half of that for a half cycle. The total is the sum of the cycles'.
-- **The worst.** The summary's rows are in order of damage, and so are the highlighted cycles. No cycle is passed over for one that does less damage. That none is highlighted twice is only tested.
-- **A broken part.** With `--ultimate`, there's no result if any sample's stress, as it's worked out with the offset, is at or above the strength. The sample that's blamed is at the strength or over it, to within rounding, and no earlier one has reached it. That rounding never lets a stress of exactly the strength through is only tested.
-- **Goodman's rule.** It never makes a range smaller, or puts it below a smaller one about the same mean. That's for a strength from 1 to 10,000,000 MPa, and a mean that isn't within a millionth of the strength.
-- **Runs and hours.** A maneuver's recorded runs and time are those of all its unbroken stretches, and its factor is worked out from those and its own plan. The division itself, and turning time into hours, are only tested.
-- **A planned year.** Each cycle is in just one row: its maneuver's if it isn't shared, or else that of the maneuvers that ran just before its peak and its valley were reached. A row's least and most are its cycles' damage times the smaller and the larger of its factors, and the year's are the sums of the rows'. So if every factor is N, both ends are the sum of N times each row's damage in the record. That this is N times the record's total, to within rounding, is only tested.
-- **Planning more.** More runs, or more hours, for maneuvers that a duty lists never lowers the year's damage or lengthens the life, at either end, even by rounding. That takes it that no cycle's damage is negative, which is only tested.
+- **Bars and cells.** Each cycle is in just one row of the summary, one bar and one cell of the heat map. A row's or a cell's damage is the sum of its own cycles', and a bar's is the sum of its rows'. That it's the right cell for the cycle's range and mean is only tested.
+- **The worst.** The summary's rows are in order of damage, and so are the highlighted cycles. No cycle is passed over for one that does less damage. That each highlight is a different one of the record's cycles is only tested.
+- **Runs and hours.** A maneuver's recorded runs and time are those of all its unbroken stretches. Its factor goes by those and its own row of the duty, or by the record's length if it has no row.
+- **A planned year.** Each cycle is in just one row: its maneuver's if it isn't shared, or else the row for the maneuvers that made its peak and its valley. A row's least is its cycles' damage times the smaller of its factors, and its most is that damage times the larger. The year's least and most are the sums of the rows'. So if every factor is N, each row counts just N times, at both ends.
+- **Planning more.** Raising the runs or the hours in a duty's rows never lowers the year's damage or lengthens the life, at either end, even by rounding. The proof assumes that no cycle's damage is negative, which is only tested.
 - **The year's bars.** Each row whose most is above zero is listed once, and is in just one of at most 12 bars. Only the last bar holds several. Their order is only tested.
 
-Only tested:
+Also only tested:
 - The counts match ASTM E1049's worked example, and its three-point method on generated records.
-- Turning strain into stress, the size of Goodman's correction right up to the strength, and looking damage up on the fatigue curve. That a larger swing never does less damage is tested on generated curves, and with Goodman's rule on three curves.
-- That a larger offset never gives less damage, in a cycle, a record or a planned year. And that an offset gives the same cycles and the same chart as rewriting the record would.
-- The bars and the heat map each add up to the total damage. They do so only to within rounding, since they add in another order.
-- That it stays quick with a long log and a long duty, even if the cycles nest deeply or one swing closes them all.
+- A larger swing never does less damage. That's tested on generated curves, and with Goodman's rule on three curves.
+- A larger offset never gives less damage, in a cycle, a record or a planned year. An offset gives the same cycles and the same chart as rewriting the record would.
+- The bars and the heat map each add up to the total damage. If every factor is N, the year's damage is N times that total. Both hold only to within rounding, since they add in another order.
+- It stays quick with a long log and a long duty, even if the cycles nest deeply or one swing closes them all.
 - Reading and refusing input, including the duty's limit on hours, and saving the output whole or not at all.
 - All of the drawing and wording, including that the chart, the summary and the CSV show every cycle, and call the shared ones shared.
