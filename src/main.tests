@@ -275,6 +275,97 @@ test "a duty may plan unlogged time, and the other options still apply" with sce
   })
 }
 
+test "planned starts count toward their swing, even if noise makes its peak later" with scenarios {
+  with_inputs(() => {
+    write_duty("Start,3650,\nStop,3650,\n")
+    result = run_on(
+      "0,0\n18000,-1\n36000,0\n36360,1000\n54000,1001\n72000,1000\n72360,0\n79200,-1\n"
+        + "86400,0\n",
+      "0,36000,Standstill\n36000,36360,Start\n36360,72000,Full load\n72000,72360,Stop\n"
+        + "72360,86400,Standstill\n",
+      "--format life --duty duty",
+    )
+    expect result.exit_code == 0
+    expect result.stdout == """
+      A planned year uses 0.294% to 2.94% of the fatigue life, which would last 34 to 340 years.
+      Miner's rule, with a modulus of 200 GPa and no correction for mean stress.
+
+      Runs  Hours  Per run  Per hour  Factor  Maneuver
+         2   13.9    4e-15  5.76e-16     365  Standstill
+         1    0.1        0         0   3,650  Start
+         1    9.9        0         0     365  Full load
+         1    0.1        0         0   3,650  Stop
+
+         Least      Most  Damage in a year
+       0.00294    0.0294  Shared: peak in Full load, valley in Standstill
+      2.92e-12  2.92e-12  Standstill
+
+      """
+  })
+}
+
+test "a row adds up its own cycles' least and most, and only planned runs widen them"
+    with scenarios {
+  with_inputs(() => {
+    write_duty("Start,300,\nTrip,0,\nPart load,,3000\nFull load,,2000\nStandstill,,1400\n")
+    result = run_on(
+      "0,0\n1800,0\n3600,700\n5400,900\n7200,1000\n9000,900\n10800,100\n12600,50\n"
+        + "14400,100\n16200,700\n19800,800\n21600,700\n23400,100\n25200,-100\n",
+      "0,1800,Standstill\n1800,3600,Start\n3600,5400,Part load\n5400,9000,Full load\n"
+        + "9000,10800,Stop\n10800,14400,Standstill\n14400,16200,Start\n"
+        + "16200,18000,Part load\n18000,21600,Full load\n21600,23400,Trip\n"
+        + "23400,25200,Standstill\n",
+      "--format life --duty duty",
+    )
+    expect result.exit_code == 0
+    expect result.stdout == """
+      A planned year uses 0.111% to 1.27% of the fatigue life, which would last 78.7 to 904 years.
+      Miner's rule, with a modulus of 200 GPa and no correction for mean stress.
+
+      Runs  Hours  Per run  Per hour  Factor  Maneuver
+         3      2        0         0     700  Standstill
+         2      1        0         0     150  Start
+         2      1        0         0   3,000  Part load
+         2      2        0         0   1,000  Full load
+         1    0.5        0         0   1,250  Stop
+         1    0.5        0         0       0  Trip
+
+        Least    Most  Damage in a year
+      0.00111  0.0127  Shared: peak in Full load, valley in Standstill
+
+      """
+  })
+}
+
+test "planned runs on a cycle's way back don't count toward it" with scenarios {
+  with_inputs(() => {
+    write_duty("Load rejection,2,\nPump start,500,\n")
+    result = run_on(
+      "0,0\n360,900\n720,-800\n1080,700\n1440,-600\n1800,500\n2160,-400\n2520,300\n"
+        + "2880,-200\n3240,100\n3600,0\n3960,0\n4320,-950\n4680,0\n",
+      "0,3600,Load rejection\n3600,3960,Standstill\n3960,4680,Pump start\n",
+      "--format life --duty duty",
+    )
+    expect result.exit_code == 0
+    expect result.stdout == """
+      A planned year uses 0.185% to 1.45% of the fatigue life, which would last 69.1 to 540 years.
+      Miner's rule, with a modulus of 200 GPa and no correction for mean stress.
+
+      Runs  Hours  Per run   Per hour  Factor  Maneuver
+         1      1  2.92e-6    2.92e-6       2  Load rejection
+         1    0.1        0          0   6,740  Standstill
+         1    0.2  3.43e-6  0.0000171     500  Pump start
+
+          Least       Most  Damage in a year
+      0.0000507     0.0127  Shared: peak in Load rejection, valley in Pump start
+        0.00171    0.00171  Pump start
+      0.0000812  0.0000812  Shared: peak in Load rejection, valley in Load rejection
+        5.83e-6    5.83e-6  Load rejection
+
+      """
+  })
+}
+
 test "if the least is no damage, the life has no upper end" with scenarios {
   with_inputs(() => {
     write_duty("Start,0,\nTrip,30,\n")
