@@ -64,19 +64,26 @@ type Name = Int where 0 <= it <= 3
 
 // Each step is a second of the record: the stress that it ends at, and what ran during it. The
 // model finds a point's maker by walking back through the samples, and scales each cycle by itself.
-test "a year matches a plain model" (steps: List<(Level, Name)>, runs: [Planned; 3]) {
+test "a year matches a plain model" (steps: List<(Level, Name)>, amounts: [Planned; 3]) {
   stresses = [0, 0] + steps.map(step => 10 * step.0)
   running = [0] + steps.map(step => Int(step.1))
   log = List.filled_by(running.size, at => "{at},{at + 1},M{running[at]}\n").join("")
   assessed = assess_with(Method { ..cubic_method(), gate: each(0.0, 15.0) }, stresses, log)
 
+  // The names below `by_runs` are planned by runs, the last is left out, and any others by hours.
+  by_runs = each(0..=3)
   var rows = "", factors = List.filled(4, 8760.0 * 3600.0 / F64(running.size))
   var unbroken = copy running
   unbroken.dedup()
-  for name, planned in runs {
+  for name, planned in amounts {
     if not running.has(name) { continue }
-    rows.add("M{name},{planned},\n")
-    factors[name] = F64(planned) / F64(unbroken.count(other => other == name))
+    if name < by_runs {
+      rows.add("M{name},{planned},\n")
+      factors[name] = F64(planned) / F64(unbroken.count(other => other == name))
+    } else {
+      rows.add("M{name},,{planned}\n")
+      factors[name] = F64(planned) * 3600.0 / F64(running.count(other => other == name))
+    }
   }
 
   var least = 0.0, most = 0.0
@@ -86,12 +93,30 @@ test "a year matches a plain model" (steps: List<(Level, Name)>, runs: [Planned;
     var reached = start
     while reached > 0 and stresses[reached - 1] == stresses[start] { reached -= 1 }
     is_shared = running[start..span_end].any(name => name != running[start])
-    one = factors[running[if is_shared { max(reached - 1, 0) } else { start }]]
-    other = factors[running[end - 1]]
-    least += cycle.damage * min(one, other)
-    most += cycle.damage * max(one, other)
+    makers = [running[if is_shared { max(reached - 1, 0) } else { start }], running[end - 1]]
+    names = running[start..end].filter(name => name < by_runs) + makers
+    in_order = names.map(name => factors[name]).sorted()
+    least += cycle.damage * in_order[0]
+    most += cycle.damage * in_order[in_order.size - 1]
   }
 
   damage = year_of(assessed, rows).damage
   expect is_close(damage.least, least) and is_close(damage.most, most)
+}
+
+// Start takes the stress from 0 to 100 MPa and Stop brings it back, which uses a millionth of the
+// life. Noise before, between and after them decides where the peak and the valleys are.
+test "whatever the noise, the range takes in what the planned starts and stops would do" (
+  noise: [Level; 3],
+  times: Times,
+) {
+  stresses = [0, noise[0], 0, 100, 100 + noise[1], 100, 0, noise[2], 0]
+  assessed = assess_plain(stresses, "0,2,Idle\n2,3,Start\n3,5,Run\n5,6,Stop\n6,8,Idle\n")
+  duty_rows = "Start,{times},\nStop,{times},\nRun,,0.1\nIdle,,0.1\n"
+  damage = year_of(assessed, duty_rows).damage
+
+  // The noise can widen the swing to 106 MPa, and its own cycles do under 1e-7 in a year.
+  truth = F64(times) * 1e-6
+  expect damage.least <= 1.2 * truth + 1e-7
+  expect damage.most >= truth or is_close(damage.most, truth)
 }
