@@ -1,20 +1,20 @@
 # Notes
 
 ## Open questions about the spec
-None.
+- Is adding a row to a duty "planning more" (rule 11)? It's taken not to be, since the year's rule doesn't allow it. A maneuver that gains a row of runs joins the shared cycles that it ran in, and lowers their least if its factor is their smallest, even one above the record's pace. Changing a row from runs to hours can likewise lower their most.
 
 ## Rules that must always hold
 1. Every retained turning point is in one full cycle, or else in the chain of half cycles. None is lost or used twice.
 2. Adding samples along a steady rise or fall never changes the counts.
 3. The cycles add up to all the rising and falling in the record, and its largest swing is always one of them.
-4. In the record's own totals, a cycle is charged to just the maneuvers that ran in its span, way back included, and is reported as shared if there are several. No maneuver is blamed for a cycle that it had no part in. In a planned year, a shared cycle goes by the maneuvers that made its peak and its valley, even outside its span.
+4. In the record's own totals, a cycle is charged to just the maneuvers that ran in its span, way back included, and is reported as shared if there are several. No maneuver is blamed for a cycle that it had no part in. In a planned year, a shared cycle goes by the maneuvers that made its peak and its valley, even outside its span, and by each that's planned by runs and ran between its start and its end.
 5. Each cycle's damage is counted once: the bars add up to the total, and so does the heat map.
 6. A larger swing about the same mean never does less damage.
 7. Input that can't be trusted is refused, with its file and line. No row is skipped or guessed at.
 8. Neither the gate nor a sample strictly between its neighbors along a rise or fall changes a retained cycle's span or maneuvers, or which maneuvers made its peak and its valley.
 9. No life is given for a record whose stress, offset included, reaches the stated ultimate strength.
 10. Each cycle is in a planned year just once: if every factor is N, the least and the most are both N times the record's damage.
-11. Planning more runs or hours of a maneuver never lengthens the life, at either end.
+11. Planning more runs or hours in a duty's row never lengthens the life, at either end.
 12. The offset changes no cycle's range, count, span or maneuvers, nor which cycles the gate drops.
 13. A larger offset never gives less damage.
 

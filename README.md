@@ -59,11 +59,11 @@ A row fills just one of `runs` and `hours`, with a number from 0 to 1,000,000, s
 
 A *run* is an unbroken stretch of a maneuver within the record, even one that the record's edge cuts short. A maneuver's *factor* is its planned runs over its recorded runs, or its planned hours over its recorded hours. One that the duty leaves out keeps the record's pace, which is 8,760 hours over the record's length. Without `--duty`, all do.
 
-A cycle that isn't shared counts its damage times its maneuver's factor. A shared cycle goes by the maneuvers that made its peak and its valley. Each is the one that was running just before the strain reached that point, even outside the span, or the first maneuver for the record's first point. The cycle counts its damage times the smaller of their factors at *least*, and times the larger at *most*.
+A cycle that isn't shared counts its damage times its maneuver's factor. A shared cycle goes by the maneuvers that made its peak and its valley. Each is the one that was running just before the strain reached that point, even outside the span, or the first maneuver for the record's first point. The record can't settle what drove the swing, so the cycle also goes by each maneuver that the duty plans by *runs* and that ran between the cycle's `start` and `end`. The way back doesn't count. The cycle counts its damage times the smallest of all those factors at *least*, and times the largest at *most*.
 
-**The range is an estimate, not a guarantee,** since another schedule pairs the peaks differently.
+**The range is an estimate, not a guarantee,** since another schedule pairs the peaks differently. The rule can also miss a maneuver that's planned by hours or left out of the duty: that counts toward a shared cycle only if it made the peak or the valley, which noise can decide. So plan starts and stops by runs.
 
-`--format life` prints the share of the life that a year uses, and how many years that leaves. Then it lists each maneuver's recorded runs and hours, its own unshared damage per run and per hour, and its factor. Last comes the year's least and most damage, with a row for each maneuver's own cycles and for each pair of a peak and a valley. With `--duty`, the chart gains that first sentence, and those rows as bars. Past 12 bars, the last holds all the smallest. The rest of the chart still describes the record.
+`--format life` prints the share of the life that a year uses, and how many years that leaves. Then it lists each maneuver's recorded runs and hours, its own unshared damage per run and per hour, and its factor. Last comes the year's least and most damage, with a row for each maneuver's own cycles and for each pair of a peak and a valley. A row adds up its own cycles' least and most. With `--duty`, the chart gains that first sentence, and those rows as bars. Past 12 bars, the last holds all the smallest. The rest of the chart still describes the record.
 
 ## What's proved, and what's tested
 The proofs cover the work in the middle: after the files and options have been read, and before anything is printed or drawn. They share three gaps:
@@ -86,8 +86,8 @@ Proved, for every record:
 - **Bars and cells.** Each cycle is in just one row of the summary, one bar and one cell of the heat map. A row's or a cell's damage is the sum of its own cycles', and a bar's is the sum of its rows'. That it's the right cell for the cycle's range and mean is only tested.
 - **The worst.** The summary's rows are in order of damage, and so are the highlighted cycles. No cycle is passed over for one that does less damage. That each highlight is a different one of the record's cycles is only tested.
 - **Runs and hours.** A maneuver's recorded runs and time are those of all its unbroken stretches. Its factor goes by those and its own row of the duty, or by the record's length if it has no row.
-- **A planned year.** Each cycle is in just one row: its maneuver's if it isn't shared, or else the row for the maneuvers that made its peak and its valley. A row's least is its cycles' damage times the smaller of its factors, and its most is that damage times the larger. The year's least and most are the sums of the rows'. So if every factor is N, each row counts just N times, at both ends.
-- **Planning more.** Raising the runs or the hours in a duty's rows never lowers the year's damage or lengthens the life, at either end, even by rounding. The proof assumes that no cycle's damage is negative, which is only tested.
+- **A planned year.** Each cycle is in just one row: its maneuver's if it isn't shared, or else the row for the maneuvers that made its peak and its valley. A cycle's least is its damage times the smallest of the factors that it goes by, planned runs included, and its most is that damage times the largest. A row's least and most are the sums of its cycles', and the year's are the sums of the rows'. So if every factor is N, each cycle counts just N times, at both ends.
+- **Planning more.** Raising the runs or the hours in a duty's rows never lowers the year's damage or lengthens the life, at either end, even by rounding. That doesn't cover adding a row, or changing one between runs and hours, which can change the maneuvers that a cycle goes by. The proof assumes that no cycle's damage is negative, which is only tested.
 - **The year's bars.** Each row whose most is above zero is listed once, and is in just one of at most 12 bars. Only the last bar holds several. Their order is only tested.
 
 Also only tested:

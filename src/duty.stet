@@ -14,6 +14,8 @@ pub data Duty { plans: Map<Maneuver, Plan> = Map() }
 // How many times a year does what the record has of a maneuver. With no plan, it keeps the pace of
 // the record, whose length is in microseconds.
 pub fn factor(plan: Plan?, recorded: Usage, record_length: Int) -> F64 {
+  claim if recorded.runs > 0 and recorded.duration > 0 and record_length > 0 { result >= 0.0 }
+
   match plan {
     some(:runs(runs)) => runs / F64(recorded.runs)
     some(:hours(hours)) => hours / clock.hours(recorded.duration)

@@ -1,5 +1,5 @@
+import ./extremes { Range }
 import ./fixtures { assess_plain, year_of }
-import ./year { Range }
 
 fn verdict_on(least: F64, most: F64) -> Text {
   verdict(Year { factors: [], rows: [], damage: Range { least, most } })

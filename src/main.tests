@@ -194,7 +194,7 @@ test "a duty gives a range of lives" with scenarios {
     result = run_on(ten_hours, ten_hours_log, "--format life --duty duty")
     expect result.exit_code == 0
     expect result.stdout == """
-      A planned year uses 0.316% to 1.03% of the fatigue life, which would last 97.6 to 317 years.
+      A planned year uses 0.316% to 1.51% of the fatigue life, which would last 66.3 to 317 years.
       Miner's rule, with a modulus of 200 GPa and no correction for mean stress.
 
       Runs  Hours    Per run   Per hour  Factor  Maneuver
@@ -205,7 +205,7 @@ test "a duty gives a range of lives" with scenarios {
          1      2          0          0   1,500  Standstill
 
           Least       Most  Damage in a year
-       0.000027    0.00486  Shared: peak in Load rejection, valley in Start
+       0.000027    0.00969  Shared: peak in Load rejection, valley in Start
          0.0021    0.00419  Shared: peak in Start, valley in Stop
         0.00072    0.00072  Start
        0.000184   0.000358  Shared: peak in Start, valley in Generating
@@ -229,7 +229,7 @@ test "a peak's maneuver counts even if the strain rested before the span" with s
     )
     expect result.exit_code == 0
     expect result.stdout == """
-      A planned year uses 0.24% to 0.32% of the fatigue life, which would last 312 to 417 years.
+      A planned year uses 0.24% to 0.36% of the fatigue life, which would last 278 to 417 years.
       Miner's rule, with a modulus of 200 GPa and no correction for mean stress.
 
       Runs  Hours  Per run   Per hour  Factor  Maneuver
@@ -241,7 +241,7 @@ test "a peak's maneuver counts even if the strain rested before the span" with s
 
         Least     Most  Damage in a year
        0.0016   0.0024  Shared: peak in Start, valley in Stop
-       0.0008   0.0008  Shared: peak in Start, valley in Start
+       0.0008   0.0012  Shared: peak in Start, valley in Start
       6.91e-7  6.91e-7  Trip
 
       """
@@ -258,7 +258,7 @@ test "a duty may plan unlogged time, and the other options still apply" with sce
     )
     expect result.exit_code == 0
     expect result.stdout == """
-      A planned year uses 0.229% to 3.13% of the fatigue life, which would last 31.9 to 436 years.
+      A planned year uses 0.0799% to 3.13% of the fatigue life, which would last 31.9 to 1,250 years.
       Miner's rule, with a modulus of 200 GPa and Goodman's correction for an ultimate strength of 800 MPa.
 
       Runs  Hours  Per run  Per hour  Factor  Maneuver
@@ -267,7 +267,7 @@ test "a duty may plan unlogged time, and the other options still apply" with sce
          1    0.5        0         0   4,380  Pumping
 
          Least      Most  Damage in a year
-       0.00149    0.0262  Shared: peak in Part load, valley in Pumping
+             0    0.0262  Shared: peak in Part load, valley in Pumping
              0   0.00438  Shared: peak in Pumping, valley in (not logged)
       0.000799  0.000799  Part load
 
@@ -397,10 +397,10 @@ test "with a duty, the chart has the year too" with scenarios {
     drawn = run_on(ten_hours, ten_hours_log, "--duty duty").stdout
     for words in [
       "This record of 10 h uses 0.00394% of the fatigue life, which would last 25,400 such records.",
-      "A planned year uses 0.316% to 1.03% of the fatigue life, which would last 97.6 to 317 years.",
+      "A planned year uses 0.316% to 1.51% of the fatigue life, which would last 66.3 to 317 years.",
       "Shared: peak in Load rejection, valley in Start",
       "0.000027",
-      "0.00486",
+      "0.00969",
     ] {
       expect drawn.contains(">{words}</text>")
     }

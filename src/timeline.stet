@@ -40,6 +40,11 @@ pub spec fn Timeline.covers(self, start: Time, end: Time) -> Bool {
   @runs.size > 0 and @runs[0].start == start and @runs[@runs.size - 1].end == end
 }
 
+// The runs that overlap the time from `from` to `to` are those in `runs[result.0..result.1]`.
+pub fn Timeline.runs_between(self, from: Time, to: Time) -> (Size, Size) {
+  (@runs.partition_point(run => run.end <= from), @runs.partition_point(run => run.start < to))
+}
+
 // Returns the maneuvers that ran for any time between `from` and `to`, in order and each once.
 pub fn Timeline.maneuvers_between(self, from: Time, to: Time) -> List<Maneuver> {
   claim every maneuver in result {
@@ -59,8 +64,7 @@ pub fn Timeline.maneuvers_between(self, from: Time, to: Time) -> List<Maneuver> 
     result.size > 0
   }
 
-  first = @runs.partition_point(run => run.end <= from)
-  last = @runs.partition_point(run => run.start < to)
+  (first, last) = @runs_between(from, to)
   var found = List<Maneuver>()
 
   // Cycles nest, so any number of them may span the same runs. Go through the maneuvers instead, if

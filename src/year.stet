@@ -3,13 +3,12 @@ part proofs/year
 
 import ./assessment { Assessment, Cycle }
 import ./duty { Duty }
+import ./extremes { Extremes, Range }
 import ./tally
 import ./timeline { Maneuver, Timeline }
 
-// Whose factors a cycle goes by.
+// Which row a cycle is in.
 pub type Source = own(Maneuver) | shared(peak: Maneuver, valley: Maneuver)
-
-pub data Range { least: F64, most: F64 }
 
 // The cycles of one source. `recorded` is their damage in the record, and `damage` is in a year.
 pub data Row { source: Source, recorded: F64, damage: Range }
@@ -28,6 +27,7 @@ pub fn of(assessed: Assessment, planned: Duty) -> Year {
   spec cycles = assessed.cycles
   spec log = assessed.timeline
   spec length = assessed.record.end() - assessed.record.start()
+  spec times = factors_by_cycle(cycles, log, planned, factors_of(assessed, planned))
 
   // Each cycle is in just one row, and a row holds its own cycles' damage and no other.
   claim if succeeds {
@@ -49,9 +49,18 @@ pub fn of(assessed: Assessment, planned: Duty) -> Year {
     }
   }
 
-  // A row goes by the smaller of its factors at least, and by the larger at most.
+  // A cycle counts by the smallest of its factors at least, and by the largest at most.
   claim if succeeds {
-    every row in result.rows { is_scaled(row, result.factors) }
+    every at, cycle in cycles {
+      are_its_factors(times[at], cycle, log, planned, result.factors)
+    }
+  }
+
+  // A row adds up its own cycles' least and most.
+  claim if succeeds {
+    every row in result.rows {
+      identical(row.damage, added_up(members_of(row.source, cycles, log), cycles, times))
+    }
   }
 
   claim if succeeds {
@@ -60,12 +69,8 @@ pub fn of(assessed: Assessment, planned: Duty) -> Year {
   }
 
   factors = factors_of(assessed, planned)
-  rows = recorded_damage(assessed.cycles, assessed.timeline).map(((source, recorded)) => Row {
-    source,
-    recorded,
-    damage: scaled(recorded, source, factors),
-  })
-
+  by_cycle = factors_by_cycle(assessed.cycles, assessed.timeline, planned, factors)
+  rows = rows_of(assessed.cycles, assessed.timeline, by_cycle)
   damage = total(rows)
   if not damage.most.is_finite() { fail Overflow {} }
   Year { factors, rows, damage }
@@ -76,6 +81,8 @@ pub fn total(rows: [Row]) -> Range {
 }
 
 fn factors_of(assessed: Assessment, planned: Duty) -> List<F64> {
+  claim every factor in result { factor >= 0.0 }
+
   length = assessed.record.end() - assessed.record.start()
   List.filled_by(
     assessed.timeline.names.size,
@@ -83,19 +90,40 @@ fn factors_of(assessed: Assessment, planned: Duty) -> List<F64> {
   )
 }
 
-fn recorded_damage(cycles: [Cycle], log: Timeline) -> List<(Source, F64)> {
-  claim every cycle in cycles { result.count(found => found.0 == source_of(cycle, log)) == 1 }
-  claim every found in result { identical(found.1, damage_from(found.0, cycles, log)) }
+// `times` has each cycle's factors.
+fn rows_of(cycles: [Cycle], log: Timeline, times: [Range]) -> List<Row> {
+  proved require times.size == cycles.size
+  claim every cycle in cycles {
+    result.count(row => row.source == source_of(cycle, log)) == 1
+  }
+
+  claim every row in result {
+    identical(row.recorded, damage_from(row.source, cycles, log))
+  }
+
+  claim every row in result {
+    identical(row.damage, added_up(members_of(row.source, cycles, log), cycles, times))
+  }
+
+  // The rows' order doesn't depend on the factors.
+  claim result.map(row => row.source)
+    == tally.group(cycles.map(cycle => source_of(cycle, log))).keys()
 
   sources = cycles.map(cycle => source_of(cycle, log))
-  var totals = List<(Source, F64)>()
+  var rows = List<Row>()
   groups = tally.group(sources)
   for source, members in groups {
     invariant every at in 0..cycles.size {
-      totals.count(found => found.0 == sources[at]) == if _rest.has(sources[at]) { 0 } else { 1 }
+      rows.count(row => row.source == sources[at]) == if _rest.has(sources[at]) { 0 } else { 1 }
     }
 
-    invariant every found in totals { identical(found.1, damage_from(found.0, cycles, log)) }
+    invariant every row in rows {
+      identical(row.recorded, damage_from(row.source, cycles, log))
+    }
+
+    invariant every row in rows {
+      identical(row.damage, added_up(members_of(row.source, cycles, log), cycles, times))
+    }
 
     prove identical(
       members.map(at => cycles[at]),
@@ -109,10 +137,19 @@ fn recorded_damage(cycles: [Cycle], log: Timeline) -> List<(Source, F64)> {
       }
     }
 
-    totals.push((source, tally.total_of(cycles, members).damage))
+    prove members == members_of(source, cycles, log)
+    rows.push(Row {
+      source,
+      recorded: tally.total_of(cycles, members).damage,
+      damage: scaled(members, cycles, times),
+    })
   }
 
-  totals
+  rows
+}
+
+spec fn members_of(source: Source, cycles: [Cycle], log: Timeline) -> [Int] {
+  range_list(0, cycles.size).filter(at => source_of(cycles[at], log) == source)
 }
 
 spec fn damage_from(source: Source, cycles: [Cycle], log: Timeline) -> F64 {
@@ -130,41 +167,132 @@ fn source_of(cycle: Cycle, log: Timeline) -> Source {
   :shared(peak, valley)
 }
 
-fn scaled(recorded: F64, source: Source, factors: [F64]) -> Range {
-  (one, other) = match source {
-    :own(maneuver) => (factors[maneuver], factors[maneuver])
-    :shared(peak, valley) => (factors[peak], factors[valley])
-  }
+// The smallest and the largest of the factors that each cycle goes by.
+fn factors_by_cycle(cycles: [Cycle], log: Timeline, planned: Duty, factors: [F64]) -> List<Range> {
+  proved require factors.size == log.names.size and every factor in factors { factor >= 0.0 }
+  claim result.size == cycles.size
+  claim every at, cycle in cycles { are_its_factors(result[at], cycle, log, planned, factors) }
 
-  Range { least: recorded * min(one, other), most: recorded * max(one, other) }
+  planned_runs = extremes.of(log.runs.map(run => factor_if_by_runs(run.maneuver, planned, factors)))
+  cycles.map(cycle => factor_range(cycle, log, planned, factors, planned_runs))
 }
 
-spec fn is_scaled(row: Row, factors: [F64]) -> Bool {
-  match row.source {
-    :own(maneuver) => maneuver < factors.size
-      and identical(row.damage.least, row.recorded * factors[maneuver])
-      and identical(row.damage.most, row.damage.least)
-    :shared(peak, valley) => peak < factors.size
-      and valley < factors.size
-      and identical(row.damage.least, row.recorded * min(factors[peak], factors[valley]))
-      and identical(row.damage.most, row.recorded * max(factors[peak], factors[valley]))
+fn factor_range(
+  cycle: Cycle,
+  log: Timeline,
+  planned: Duty,
+  factors: [F64],
+  planned_runs: Extremes,
+) -> Range {
+  proved require factors.size == log.names.size and every factor in factors { factor >= 0.0 }
+  proved require planned_runs.items.size == log.runs.size and every at, run in log.runs {
+    identical(planned_runs.items[at], factor_if_by_runs(run.maneuver, planned, factors))
+  }
+
+  claim are_its_factors(result, cycle, log, planned, factors)
+
+  match source_of(cycle, log) {
+    :own(maneuver) => extremes.only(factors[maneuver])
+    :shared(peak, valley) => {
+      (first, last) = log.runs_between(cycle.start, cycle.end)
+      makers = extremes.only(factors[peak]).join(extremes.only(factors[valley]))
+      between = planned_runs.between(first, last)
+      prove every at in first..last {
+        identical(planned_runs.items[at], extremes.empty)
+          or goes_by(cycle, log.runs[at].maneuver, log, planned)
+      }
+
+      prove goes_by(cycle, peak, log, planned) and goes_by(cycle, valley, log, planned)
+      makers.join(between)
+    }
   }
 }
 
-// If every factor is N, both ends are the sum of N times each row's damage in the record.
+fn factor_if_by_runs(maneuver: Maneuver, planned: Duty, factors: [F64]) -> Range {
+  if planned.plans.get(maneuver) is some(:runs(_)) {
+    extremes.only(factors[maneuver])
+  } else {
+    extremes.empty
+  }
+}
+
+// A record can't settle what drove a shared cycle, so any planned run in its swing out may have.
+spec fn goes_by(cycle: Cycle, maneuver: Int, log: Timeline, planned: Duty) -> Bool {
+  match source_of(cycle, log) {
+    :own(own) => maneuver == own
+    :shared(peak, valley) => maneuver == peak or maneuver == valley or any run in log.runs {
+      run.maneuver == maneuver
+        and planned.plans.get(run.maneuver) is some(:runs(_))
+        and run.start < cycle.end
+        and cycle.start < run.end
+    }
+  }
+}
+
+// Whether `range` is from the smallest of the factors that the cycle goes by to the largest.
+spec fn are_its_factors(
+  range: Range,
+  cycle: Cycle,
+  log: Timeline,
+  planned: Duty,
+  factors: [F64],
+) -> Bool {
+  (every maneuver, factor in factors {
+    if goes_by(cycle, maneuver, log, planned) { range.least <= factor <= range.most }
+  })
+    and (any maneuver, factor in factors {
+      goes_by(cycle, maneuver, log, planned) and identical(range.least, factor)
+    })
+    and (any maneuver, factor in factors {
+      goes_by(cycle, maneuver, log, planned) and identical(range.most, factor)
+    })
+}
+
+fn scaled(members: [Size], cycles: [Cycle], times: [Range]) -> Range {
+  proved require times.size == cycles.size and every at in members { at < cycles.size }
+  claim identical(result, added_up(members, cycles, times))
+
+  Range {
+    least: members.sum(at => cycles[at].damage * times[at].least),
+    most: members.sum(at => cycles[at].damage * times[at].most),
+  }
+}
+
+spec fn added_up(members: [Int], cycles: [Cycle], times: [Range]) -> Range {
+  Range {
+    least: members.sum(at => cycles[at].damage * times[at].least),
+    most: members.sum(at => cycles[at].damage * times[at].most),
+  }
+}
+
+// If every factor is N, both ends are the sum of N times each cycle's damage, taken row by row.
 pub proof fn equal_factors_scale_the_record(assessed: Assessment, planned: Duty, times: F64) {
+  spec cycles = assessed.cycles
+  spec log = assessed.timeline
+
   require times >= 0.0
 
   claim if of(assessed, planned) returns scaled_up
       and (every factor in scaled_up.factors { identical(factor, times) }) {
-    identical(scaled_up.damage.least, scaled_up.rows.sum(row => row.recorded * times))
-      and identical(scaled_up.damage.most, scaled_up.damage.least)
+    identical(
+      scaled_up.damage.least,
+      scaled_up.rows.sum(row => times_over(row.source, cycles, log, times)),
+    ) and identical(scaled_up.damage.most, scaled_up.damage.least)
   }
 
   if of(assessed, planned) returns scaled_up
       and (every factor in scaled_up.factors { identical(factor, times) }) {
-    scaled_alike(scaled_up.rows, scaled_up.factors, times)
+    spec by_cycle = factors_by_cycle(cycles, log, planned, factors_of(assessed, planned))
+    prove every range in by_cycle {
+      identical(range.least, times) and identical(range.most, times)
+    }
+
+    scaled_alike(scaled_up.rows, cycles, log, by_cycle, times)
   }
+}
+
+spec fn times_over(source: Source, cycles: [Cycle], log: Timeline, times: F64) -> F64 {
+  members_of(source, cycles, log).sum(at => cycles[at].damage * times)
 }
 
 // Planning more runs or hours, of any maneuvers, never lengthens the life at either end.
@@ -191,16 +319,18 @@ pub proof fn planning_more_never_lengthens_life(assessed: Assessment, less: Duty
       )
     }
 
-    prove every row in before.rows { not (row.recorded < 0.0) } by {
-      no_negative_damage(
-        assessed.cycles.filter(cycle => source_of(cycle, assessed.timeline) == row.source)
-      )
+    spec cycles = assessed.cycles
+    spec log = assessed.timeline
+    spec low = factors_by_cycle(cycles, log, less, factors_of(assessed, less))
+    spec high = factors_by_cycle(cycles, log, more, factors_of(assessed, more))
+    prove every at in 0..cycles.size { is_no_smaller(high[at], low[at]) } by {
+      factors_grow(cycles[at], log, less, more, before.factors, after.factors, low[at], high[at])
     }
 
     prove every at in 0..before.rows.size {
       is_no_less(after.rows[at].damage, before.rows[at].damage)
     } by {
-      row_grows(before.rows[at], after.rows[at], before.factors, after.factors)
+      row_grows(members_of(before.rows[at].source, cycles, log), cycles, low, high)
     }
 
     // At each end, a larger total gives a shorter life.

@@ -9,12 +9,20 @@ test "a cycle that isn't shared goes by its own maneuver, whichever made its fir
   expect planned.damage.most == planned.damage.least
 }
 
-test "a shared cycle goes by its peak and its valley, and not by what ran between them" {
+test "a shared cycle goes by its peak, its valley and what's planned by runs between them" {
+  (start_row, least, most) = each(
+    ("Start,0,", 0.0, 40.0),
+    ("Start,10,", 2.0, 40.0),
+    ("Start,1000,", 2.0, 1000.0),
+    ("Start,,0", 2.0, 40.0),
+    ("Start,,1000", 2.0, 40.0),
+    ("", 2.0, 40.0),
+  )
   assessed = assess_plain([0, 0, 10, 20, 100], "0,1,Idle\n1,3,Start\n3,4,Load\n")
-  planned = year_of(assessed, "Idle,40,\nStart,{each(0, 1000)},\nLoad,2,\n")
+  planned = year_of(assessed, "Idle,40,\nLoad,2,\n{start_row}\n")
   expect planned.rows.map(row => row.source) == [Source.shared(2, 0)]
-  expect is_close(planned.damage.least, 2.0 * 0.5e-6)
-  expect is_close(planned.damage.most, 40.0 * 0.5e-6)
+  expect is_close(planned.damage.least, least * 0.5e-6)
+  expect is_close(planned.damage.most, most * 0.5e-6)
 }
 
 test "damage that's too large for a year is refused" {

@@ -4,7 +4,7 @@ import ./life
 import ./svg { Box, Panel }
 import ./timeline { Timeline }
 import ./wording { rounded }
-import ./year { Range, Row, Source, Year }
+import ./year { Row, Source, Year }
 
 const most_bars = 12
 

@@ -1,3 +1,4 @@
+import ./extremes { Range }
 import ./fixtures { assess_plain, year_of }
 
 // What's written on the panel below its headings.

@@ -33,9 +33,11 @@ expect_quick() {
   grep -q '^A planned year uses .* years' life.txt
 }
 
-log 6
 record 't < 800000 ? 800000.25 - t : t - 800000.25'
-expect_quick "each cycle is inside the next"
+for names in 2000 6; do
+  log $names
+  expect_quick "each cycle is inside the next, over $names maneuvers"
+done
 
 record '1600000 - t'
 expect_quick "no cycle closes"

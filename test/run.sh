@@ -26,13 +26,13 @@ expect_exit 0 "$PROGRAM" strain.csv log.csv curve.csv -o result
 expect_text result 'uses 0.003% of the fatigue life'
 
 expect_exit 0 "$PROGRAM" strain.csv log.csv curve.csv --duty duty.csv -f life
-expect_text out 'would last 202 to 296 years'
+expect_text out 'would last 180 to 296 years'
 
 expect_exit 0 "$PROGRAM" strain.csv log.csv curve.csv --duty duty.csv -f life --ultimate 800
-expect_text out 'would last 178 to 275 years'
+expect_text out 'would last 157 to 275 years'
 
 expect_exit 0 "$PROGRAM" strain.csv log.csv curve.csv --duty duty.csv -f life --ultimate 800 --offset 150
-expect_text out 'would last 86.6 to 131 years'
+expect_text out 'would last 76.6 to 131 years'
 
 expect_exit 2 "$PROGRAM" strain.csv log.csv curve.csv --offset ''
 expect_text err offset

@@ -1,15 +1,47 @@
 // Why equal factors scale every row alike, and why larger ones can't round a year's damage down.
 part of year
 
-proof fn scaled_alike(rows: [Row], factors: [F64], times: F64) {
-  require times >= 0.0
-  require every factor in factors { identical(factor, times) }
-  require every row in rows { is_scaled(row, factors) }
+proof fn scaled_alike(rows: [Row], cycles: [Cycle], log: Timeline, by_cycle: [Range], times: F64) {
+  require every range in by_cycle {
+    identical(range.least, times) and identical(range.most, times)
+  }
 
-  claim identical(rows.sum(row => row.damage.least), rows.sum(row => row.recorded * times))
-  claim identical(rows.sum(row => row.damage.most), rows.sum(row => row.recorded * times))
+  require by_cycle.size == cycles.size
+  require every row in rows {
+    identical(row.damage, added_up(members_of(row.source, cycles, log), cycles, by_cycle))
+  }
 
-  if rows.size > 0 { scaled_alike(rows[..rows.size - 1], factors, times) }
+  claim identical(
+    rows.sum(row => row.damage.least),
+    rows.sum(row => times_over(row.source, cycles, log, times)),
+  )
+  claim identical(rows.sum(row => row.damage.most), rows.sum(row => row.damage.least))
+
+  if rows.size > 0 {
+    scaled_alike(rows[..rows.size - 1], cycles, log, by_cycle, times)
+    members_scaled_alike(
+      members_of(rows[rows.size - 1].source, cycles, log),
+      cycles,
+      by_cycle,
+      times,
+    )
+  }
+}
+
+proof fn members_scaled_alike(members: [Int], cycles: [Cycle], by_cycle: [Range], times: F64) {
+  spec alike = members.sum(at => cycles[at].damage * times)
+
+  require by_cycle.size == cycles.size and every at in members { 0 <= at < cycles.size }
+  require every range in by_cycle {
+    identical(range.least, times) and identical(range.most, times)
+  }
+
+  claim identical(members.sum(at => cycles[at].damage * by_cycle[at].least), alike)
+  claim identical(members.sum(at => cycles[at].damage * by_cycle[at].most), alike)
+
+  if members.size > 0 {
+    members_scaled_alike(members[..members.size - 1], cycles, by_cycle, times)
+  }
 }
 
 spec fn is_no_less(after: Range, before: Range) -> Bool {
@@ -19,13 +51,6 @@ spec fn is_no_less(after: Range, before: Range) -> Bool {
     and not (before.most < 0.0)
     and not (after.least < before.least)
     and not (after.most < before.most)
-}
-
-proof fn no_negative_damage(cycles: [Cycle]) {
-  require every cycle in cycles { not (cycle.damage < 0.0) }
-  claim not (cycles.sum(cycle => cycle.damage) < 0.0)
-
-  if cycles.size > 0 { no_negative_damage(cycles[..cycles.size - 1]) }
 }
 
 proof fn product_grows(recorded: F64, less: F64, more: F64) {
@@ -43,18 +68,55 @@ proof fn sum_grows(a: F64, b: F64, more_a: F64, more_b: F64) {
   if not [a, b, more_a, more_b].any(term => term.is_nan()) { prove a + b <= more_a + b }
 }
 
-proof fn row_grows(before: Row, after: Row, less: [F64], more: [F64]) {
-  require less.size == more.size and every at in 0..less.size { 0.0 <= less[at] <= more[at] }
-  require before.source == after.source and identical(before.recorded, after.recorded)
-  require not (before.recorded < 0.0) and is_scaled(before, less) and is_scaled(after, more)
-  claim is_no_less(after.damage, before.damage)
+spec fn is_no_smaller(high: Range, low: Range) -> Bool {
+  0.0 <= low.least <= high.least and 0.0 <= low.most <= high.most
+}
 
-  match before.source {
-    :own(at) => product_grows(before.recorded, less[at], more[at])
-    :shared(peak, valley) => {
-      product_grows(before.recorded, min(less[peak], less[valley]), min(more[peak], more[valley]))
-      product_grows(before.recorded, max(less[peak], less[valley]), max(more[peak], more[valley]))
-    }
+// Both duties plan the same maneuvers by runs, so the cycle goes by the same ones under each.
+proof fn factors_grow(
+  cycle: Cycle,
+  log: Timeline,
+  less: Duty,
+  more: Duty,
+  before: [F64],
+  after: [F64],
+  low: Range,
+  high: Range,
+) {
+  require every maneuver in 0..log.names.size {
+    duty.is_at_least(more.plans.get(maneuver), less.plans.get(maneuver))
+  }
+
+  require before.size == after.size
+    and every at in 0..before.size { 0.0 <= before[at] <= after[at] }
+  require are_its_factors(low, cycle, log, less, before)
+    and are_its_factors(high, cycle, log, more, after)
+
+  claim is_no_smaller(high, low)
+
+  prove every maneuver in 0..before.size {
+    goes_by(cycle, maneuver, log, less) == goes_by(cycle, maneuver, log, more)
+  }
+}
+
+proof fn row_grows(members: [Int], cycles: [Cycle], low: [Range], high: [Range]) {
+  require low.size == cycles.size and high.size == cycles.size
+  require every at in members { 0 <= at < cycles.size }
+  require every at, cycle in cycles {
+    not (cycle.damage < 0.0) and is_no_smaller(high[at], low[at])
+  }
+
+  claim is_no_less(added_up(members, cycles, high), added_up(members, cycles, low))
+
+  if members.size > 0 {
+    (earlier, last) = (members[..members.size - 1], members[members.size - 1])
+    (before, after) = (added_up(earlier, cycles, low), added_up(earlier, cycles, high))
+    damage = cycles[last].damage
+    row_grows(earlier, cycles, low, high)
+    product_grows(damage, low[last].least, high[last].least)
+    product_grows(damage, low[last].most, high[last].most)
+    sum_grows(before.least, damage * low[last].least, after.least, damage * high[last].least)
+    sum_grows(before.most, damage * low[last].most, after.most, damage * high[last].most)
   }
 }
 
