@@ -3,6 +3,7 @@ import csv
 import server/scenarios {
   CommandResult, check_all_or_nothing, main_host, read_file, run_command, write_file,
 }
+import ./clock
 import ./fixtures
 
 const strain_file = "time,microstrain\n0,0\n1,750\n2,250\n3,1000\n"
@@ -538,6 +539,47 @@ test "a step of just ten medians isn't a hole, and the earliest of the longest i
       100.0%  0.000011       4  Start
 
       """
+  })
+}
+
+// In seconds. Several are just ten times another, or just over that.
+const step_lengths = [1, 2, 3, 10, 11, 20, 21, 111, 9000]
+type StepKind = Int where 0 <= it <= 8
+
+// The model doesn't find the median. A step is over ten times that if at least half of the steps
+// are under a tenth of it. The log is a second short, so there's always an earlier warning.
+test "every format warns of just the holes that a record has, after its other warnings" (
+  first: StepKind,
+  rest: List<StepKind>,
+) with scenarios {
+  steps = ([first] + rest).map(kind => step_lengths[kind])
+  var rows = "0,0\n", now = 0, count = 0, total = 0, longest = 0, longest_start = 0
+  for step in steps {
+    if 2 * steps.count(other => 10 * other < step) >= steps.size {
+      count += 1
+      total += step
+      if step > longest { (longest, longest_start) = (step, now) }
+    }
+
+    now += step
+    rows.add("{now},{now % 7}\n")
+  }
+
+  var warnings: List<Text> = ["The log doesn't cover 1 s of the record."]
+  if count > 0 {
+    warnings.push(
+      "The record has {count.with_noun("hole", "holes")} with no samples, "
+        + "{wording.duration(total * clock.second)} in all. The longest starts at {longest_start} s."
+    )
+  }
+
+  with_inputs(() => {
+    for format in ["chart", "summary", "cycles", "life"] {
+      result = run_on(rows, "1,{now + 1},Run\n", "--format {format}")
+      expect result.exit_code == 0
+      expect result.stderr == warnings.map(warning => "rainflow: warning: {warning}\n").join("")
+      expect result.stdout.contains("Warning: The record has") == (count > 0 and format == "chart")
+    }
   })
 }
 
