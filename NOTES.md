@@ -17,6 +17,7 @@
 11. Planning more runs or hours in a duty's row never lengthens the life, at either end.
 12. The offset changes no cycle's range, count, span or maneuvers, nor which cycles the gate drops.
 13. A larger offset never gives less damage.
+14. A record with a hole never goes without a warning.
 
 ## Other rules
 - The first and last samples are turning points, unless the strain never moves. Then there are no points and no cycles.
@@ -24,7 +25,7 @@
 - A shared cycle's damage isn't split among its maneuvers.
 - The fatigue curve is by stress range, and not by amplitude, which is half of it. Its column has to be called `range_mpa`, so that a curve of amplitudes isn't read by mistake.
 - The record is counted as it stands, and not as a block that repeats. So "would last N such records" is a little hopeful where the half cycles do much of the damage.
-- Strain is rounded to a millionth of a microstrain, and time to a microsecond. Seconds past 4 billion may be off by some microseconds. A leap second is read as the second after it. Strain beyond 100% is refused, as is a blank or NaN. A jump in time is not a gap: the strain is taken to move steadily across it.
+- Strain is rounded to a millionth of a microstrain, and time to a microsecond. Seconds past 4 billion may be off by some microseconds. A leap second is read as the second after it. Strain beyond 100% is refused, as is a blank or NaN. The strain is taken to move steadily across a jump in time, even one that's a hole.
 - The stress at zero strain is the offset. So a tensile offset can get a record refused as broken, and a compressive one can let a record through that's refused without it. The stress that a refusal names includes the offset.
 - The gate never drops a half cycle, or changes a larger cycle. A point that it drops can still be a closing point.
 - The fatigue curve is straight between its points on log-log axes, and is extended past both ends. Going past the top gets a warning. Its rows may be in any order, but a larger range has to have fewer cycles.
@@ -34,7 +35,7 @@
 - Log entries may be in any order, and those outside the record are left out. Names that differ only in case are one maneuver.
 - The names of a cycle's maneuvers are joined with " + ". A name that has such a + of its own, or starts with a quote, is put in quotes.
 - Time that the log doesn't cover gets a warning, and counts as a maneuver, so a cycle that runs into it is shared. So does an entry that's called "(not logged)", in any case.
-- Warnings go to standard error and onto the chart, and don't change the exit code.
+- Warnings go to standard error and onto the chart, and don't change the exit code. Input that's refused gets just the refusal.
 - The chart has up to 16 bars for single maneuvers and 7 for shared sets. Past that, the last bar holds all the smallest. The summary lists every one. Maneuvers' colors repeat after 12.
 - If maneuvers tie for the most damage, the headline names just one.
 - A cycle that does no damage is never highlighted.

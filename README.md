@@ -24,6 +24,8 @@ The files are CSV, in UTF-8, and the duty is optional. Columns are found by name
 
 Times are seconds (`12.5`), timestamps (`2027-01-08T06:00:00`), or timestamps with a zone (`2027-01-08T06:00:00+01:00`). The record and the log have to use the same kind. Use zones if the clocks change during the record.
 
+A *hole* is a step between samples that's over ten times the record's median step. Of two middle steps, the shorter is the median. In every format, the last warning says how many holes there are, how long their whole steps last in all, and when the longest starts, or the earliest of equals. It changes no figure and no exit code, so whatever happened in a hole is still missing from the damage. Shorter holes are missed, and a logger that records only changes may get the warning too.
+
 ## Options
 | Option | |
 |-|-|
@@ -83,6 +85,7 @@ Proved, for every record:
 - **A broken part.** With `--ultimate`, there's no result if any sample's tensile stress, offset included, is at or above the strength. The refusal names the first sample to reach it, to within rounding. That rounding never lets a stress of exactly the strength through is only tested.
 - **A steady rise or fall.** Adding a sample along one changes neither the strains of the turning points nor how they're paired. If it's strictly between its neighbors, or equal to both, it also changes no cycle's times, span, maneuvers or damage. One that equals just one neighbor may lengthen a rest at a turning point, and so shorten a cycle's span.
 - **The log.** Every moment of the record has one maneuver: the one that the log gives, or "(not logged)" if it gives none. Each cycle is charged to at least one maneuver, and to just those that ran in its span.
+- **Holes.** The holes that are found are just the steps over ten times the median, and a record that has one gets at least one warning. What the warning says, and that it's printed, are only tested.
 - **Bars and cells.** Each cycle is in just one row of the summary, one bar and one cell of the heat map. A row's or a cell's damage is the sum of its own cycles', and a bar's is the sum of its rows'. That it's the right cell for the cycle's range and mean is only tested.
 - **The worst.** The summary's rows are in order of damage, and so are the highlighted cycles. No cycle is passed over for one that does less damage. That each highlight is a different one of the record's cycles is only tested.
 - **Runs and hours.** A maneuver's recorded runs and time are those of all its unbroken stretches. Its factor goes by those and its own row of the duty, or by the record's length if it has no row.

@@ -23,6 +23,69 @@ pub spec fn is_in_order(samples: [Sample]) -> Bool {
 pub fn Record.start(self) -> Time { @samples[0].time }
 pub fn Record.end(self) -> Time { @samples[@samples.size - 1].time }
 
+// The time from one sample to the next.
+pub data Step { start: Time, length: Int }
+
+fn Record.step(self, at: Int) -> Step {
+  Step { start: @samples[at].time, length: @samples[at + 1].time - @samples[at].time }
+}
+
+// The steps that are over ten times the median step, in order of time. Of two middle steps, the
+// shorter is the median.
+pub fn Record.holes(self) -> List<Step> {
+  claim every at in 0..@samples.size - 1 {
+    if is_hole(at, @samples) { result.has(@step(at)) }
+  }
+
+  claim every hole in result {
+    any at in 0..@samples.size - 1 { is_hole(at, @samples) and hole == @step(at) }
+  }
+
+  claim every i in 1..result.size { result[i - 1].start < result[i].start }
+
+  var lengths = List.filled_by(@samples.size - 1, at => @step(at).length)
+  prove lengths == lengths_of(@samples)
+  lengths.sort_by_int(length => length)
+  median = lengths[(lengths.size - 1) / 2]
+
+  var holes = List<Step>()
+  for at in 0..lengths.size {
+    step = @step(at)
+    proof over_the_median(lengths, step.length)
+    prove is_hole(at, @samples) == (step.length > 10 * median)
+    if step.length > 10 * median { holes.push(step) }
+  }
+
+  holes
+}
+
+// Whether at least half of the steps are under a tenth of the one after this sample.
+pub spec fn is_hole(at: Int, samples: [Sample]) -> Bool {
+  lengths = lengths_of(samples)
+  0 <= at < lengths.size and 2 * lengths.count(length => 10 * length < lengths[at]) >= lengths.size
+}
+
+spec fn lengths_of(samples: [Sample]) -> [Int] {
+  range_list(0, samples.size - 1).map(at => samples[at + 1].time - samples[at].time)
+}
+
+proof fn over_the_median(lengths: [Int], length: Int) {
+  spec middle = (lengths.size - 1) / 2
+
+  require lengths.size > 0 and lengths.is_sorted()
+
+  claim (length > 10 * lengths[middle])
+    == (2 * lengths.count(other => 10 * other < length) >= lengths.size)
+
+  if length > 10 * lengths[middle] {
+    prove lengths == lengths[..middle + 1] + lengths[middle + 1..]
+    prove lengths[..middle + 1].count(other => 10 * other < length) == middle + 1
+  } else {
+    prove lengths == lengths[..middle] + lengths[middle..]
+    prove lengths[middle..].count(other => 10 * other < length) == 0
+  }
+}
+
 pub fn parse(text: Str) -> Record {
   var known_clock: Clock? = none, samples = List<Sample>()
   sheet.each_row(text, ["time", "microstrain"], (line, cells) => {

@@ -66,3 +66,9 @@ test "a row that isn't a sample is refused, and not skipped" {
   row = each("1", ",", "  ", "#1,5", `""`, `1,"5`, "time,microstrain")
   expect refusal("0,1\n{row}\n2,3\n").starts_with("3: ")
 }
+
+test "the longest steps that a clock allows can be holes, or the median" {
+  expect parse("time,microstrain\n-3e11,0\n3e11,0\n").holes().is_empty()
+  expect parse("time,microstrain\n-3e11,0\n0,0\n1e-6,0\n").holes()
+    == [Step { start: -300_000_000_000_000_000, length: 300_000_000_000_000_000 }]
+}

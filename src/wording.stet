@@ -1,6 +1,7 @@
 // The numbers and sentences that the chart and the summary both show.
 import ./assessment { Assessment }
 import ./clock { Clock, Time }
+import ./record
 import ./timeline { Maneuver, Timeline }
 
 // Three significant digits, with an exponent only if the number would otherwise be long.
@@ -112,6 +113,11 @@ pub fn assumptions(assessed: Assessment) -> Text {
 
 // What a reader should know before trusting the result.
 pub fn warnings(assessed: Assessment) -> List<Text> {
+  // A record with a hole never goes without a warning.
+  claim every at in 0..assessed.record.samples.size {
+    if record.is_hole(at, assessed.record.samples) { result.size > 0 }
+  }
+
   var found = List<Text>()
   unlogged_time = assessed.timeline.runs
     .filter(run => assessed.timeline.names[run.maneuver] == timeline.unlogged)
@@ -125,6 +131,14 @@ pub fn warnings(assessed: Assessment) -> List<Text> {
   if beyond > 0 {
     found.push(
       "The fatigue curve ends at {highest} MPa, and was extended for {noun(beyond, "larger cycle")}."
+    )
+  }
+
+  holes = assessed.record.holes()
+  if holes.max_by(hole => hole.length) is some(longest) {
+    total = duration(holes.sum(hole => hole.length))
+    found.push(
+      "The record has {noun(holes.size, "hole")} with no samples, {total} in all. The longest starts at {time(assessed.record.clock, longest.start)}."
     )
   }
 

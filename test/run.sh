@@ -34,6 +34,11 @@ expect_text out 'would last 157 to 275 years'
 expect_exit 0 "$PROGRAM" strain.csv log.csv curve.csv --duty duty.csv -f life --ultimate 800 --offset 150
 expect_text out 'would last 76.6 to 131 years'
 
+# The logger is off from 05:00 to 19:00.
+awk -F'[T:]' 'NR == 1 || $2 < 5 || $2 >= 19' strain.csv > holed.csv
+expect_exit 0 "$PROGRAM" holed.csv log.csv curve.csv --duty duty.csv -f life
+expect_text err 'The record has 1 hole with no samples, 14 h in all. The longest starts at 2027-01-08 04:59:59.'
+
 expect_exit 2 "$PROGRAM" strain.csv log.csv curve.csv --offset ''
 expect_text err offset
 
