@@ -838,6 +838,67 @@ test "rounding doesn't let the strength through if the offset cancels the rest" 
   })
 }
 
+// Prints the life of these samples, on the example's curve with this fatigue limit.
+fn run_with_limit(limit: Str, strain_rows: Str, options: Str) -> CommandResult {
+  write_file("strain", "time,microstrain\n{strain_rows}")
+  write_file("log", "start,end,maneuver\n0,100,A\n")
+  write_file("curve", "range_mpa,cycles\n400,4.3e4\n82,5e6\n45,1e8\n{limit},inf\n")
+  run_command("strain log curve --format life {options}")
+}
+
+test "a corrected range of exactly the fatigue limit does damage" with scenarios {
+  with_inputs(() => {
+    result = run_with_limit("15", "0,-12.3\n1,48.3\n2,-12.3\n", "--offset 150 --ultimate 800")
+    expect result.exit_code == 0
+    expect result.stdout == """
+      A planned year uses 0.0654% of the fatigue life, which would last 1,530 years.
+      Miner's rule, with a modulus of 200 GPa, an offset of 150 MPa and Goodman's correction for an ultimate strength of 800 MPa.
+
+      Runs     Hours   Per run  Per hour      Factor  Maneuver
+         1  0.000556  4.15e-11   7.47e-8  15,800,000  A
+
+         Least      Most  Damage in a year
+      0.000654  0.000654  A
+
+      """
+  })
+}
+
+test "so does a range of exactly the limit that needs no correction" with scenarios {
+  with_inputs(() => {
+    result = run_with_limit("14.02", "0,0\n1,200\n2,0\n", "--modulus 70.1")
+    expect result.exit_code == 0
+    expect result.stdout == """
+      A planned year uses 0.0467% of the fatigue life, which would last 2,140 years.
+      Miner's rule, with a modulus of 70.1 GPa and no correction for mean stress.
+
+      Runs     Hours   Per run  Per hour      Factor  Maneuver
+         1  0.000556  2.96e-11   5.33e-8  15,800,000  A
+
+         Least      Most  Damage in a year
+      0.000467  0.000467  A
+
+      """
+  })
+}
+
+test "a corrected range that's just under the fatigue limit is harmless" with scenarios {
+  with_inputs(() => {
+    result = run_with_limit("15", "0,-12.3\n1,48.2999\n2,-12.3\n", "--offset 150 --ultimate 800")
+    expect result.exit_code == 0
+    expect result.stdout == """
+      A planned year uses none of the fatigue life.
+      Miner's rule, with a modulus of 200 GPa, an offset of 150 MPa and Goodman's correction for an ultimate strength of 800 MPa.
+
+      Runs     Hours  Per run  Per hour      Factor  Maneuver
+         1  0.000556        0         0  15,800,000  A
+
+      Least  Most  Damage in a year
+
+      """
+  })
+}
+
 test "a wrong command line, or a file that can't be used, has its own exit code" with scenarios {
   with_inputs(() => {
     expect run_command("strain log missing") == refusal(2, "missing: no such file or folder")
