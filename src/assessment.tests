@@ -1,4 +1,5 @@
 import ./fixtures { assess_busy, assess_plain, assess_with, cubic_method, is_close, year_of }
+import ./wording
 
 type Small = Int where -9 <= it <= 9
 
@@ -162,6 +163,64 @@ test "the fatigue limit applies to the corrected range, and the measured one is 
   expect (cycle.range, cycle.equivalent_range) == (50.0, 100.0) and is_close(cycle.damage, 0.5e-6)
 }
 
+type Multiple = Int where 1 <= it <= 40
+type Margin = Int where 1 <= it <= 1000
+type Stiffness = Int where 500 <= it <= 2500
+type Valley = Int where -20_000 <= it <= 20_000
+
+// Returns a swing whose corrected range is exactly `multiple * modulus` hundredths of an MPa, and
+// its method. The valley and the modulus are in tenths, and the offset leaves the mean under the
+// strength by `margin` over ten to the `places` of it. It's all worked out in whole numbers.
+fn exact_swing(
+  valley: Valley,
+  modulus: Stiffness,
+  multiple: Multiple,
+  margin: Margin,
+  places: Int,
+) -> (Record, Method) {
+  (low, rise) = (valley * 100_000, margin * multiple * 10.pow(8 - places))
+  ultimate = multiple * modulus / 100 + 200
+  mean = ultimate * (10.pow(places) - margin) * 10.pow(10 - places)
+  method = Method {
+    ..cubic_method(),
+    modulus: F64.from_decimal(modulus, -1),
+    offset: F64.from_decimal(mean - (low + rise / 2) * modulus, -10),
+    ultimate: F64(ultimate),
+  }
+
+  (record.parse("time,microstrain\n0,{low}e-6\n1,{low + rise}e-6\n"), method)
+}
+
+fn assess_on_curve(swing: (Record, Method), curve_rows: Str) -> Assessment {
+  log = timeline.parse("start,end,maneuver\n0,1,Run\n", :seconds, 0, clock.second)
+  assess(swing.0, log, Method { ..swing.1, curve: curve.parse("range_mpa,cycles\n{curve_rows}") })
+}
+
+test "a corrected range does damage at the fatigue limit, and none over a billionth under it" (
+  valley: Valley,
+  modulus: Stiffness,
+  multiple: Multiple,
+  margin: Margin,
+) {
+  swing = exact_swing(valley, modulus, multiple, margin, each(3, 5))
+  (corrected, rows) = (multiple * modulus, "2000,1e6\n4000,1e5\n")
+  expect assess_on_curve(swing, "{rows}{corrected}e-2,inf\n").damage > 0.0
+  expect assess_on_curve(swing, "{rows}{corrected * 1_000_000_001_001}e-14,inf\n").damage == 0.0
+}
+
+test "a corrected range is beyond the curve if it's over its end, and not if it's at it" (
+  valley: Valley,
+  modulus: Stiffness,
+  multiple: Multiple,
+  margin: Margin,
+) {
+  swing = exact_swing(valley, modulus, multiple, margin, each(3, 5))
+  corrected = multiple * modulus
+  expect wording.warnings(assess_on_curve(swing, "1,1e9\n{corrected}e-2,1e5\n")).is_empty()
+  expect wording.warnings(assess_on_curve(swing, "1,1e9\n{corrected * 999_999_998}e-11,1e5\n")).size
+    == 1
+}
+
 test "damage that's too large for a number is refused" {
   steep = curve.parse("range_mpa,cycles\n1,1e300\n2,1\n")
   expect assess_with(Method { curve: steep, modulus: 1000.0 }, [
@@ -188,6 +247,25 @@ test "a cycle of exactly the gate's range is kept, and a half cycle always is" {
   assessed = assess_with(Method { ..cubic_method(), gate }, [0, 50, 20, 90])
   expect (assessed.retained_points, assessed.gated_points) == (retained, 4 - retained)
   expect assessed.cycles.size == retained / 2
+}
+
+type Millionths = Int where 1 <= it <= 1_000_000_000
+
+// The model works in whole units of 1e-10 MPa, so it doesn't round.
+test "the gate drops a full cycle just if its exact range is smaller" (
+  size: Millionths,
+  modulus: Tenths,
+  nudge: Nudge,
+) {
+  strains = record.parse("time,microstrain\n0,-1\n1,{size}e-6\n2,0\n3,2000\n")
+  log = timeline.parse("start,end,maneuver\n", :seconds, strains.start(), strains.end())
+  method = Method {
+    ..cubic_method(),
+    modulus: F64.from_decimal(modulus, -1),
+    gate: F64.from_decimal(size * modulus + nudge, -10),
+  }
+
+  expect assess(strains, log, method).gated_points == if nudge > 0 { 2 } else { 0 }
 }
 
 // The record has a sample every 20 seconds, and the log changes every 7.

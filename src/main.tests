@@ -899,6 +899,15 @@ test "a corrected range that's just under the fatigue limit is harmless" with sc
   })
 }
 
+// In floating point, 400 microstrain at this modulus is 28.039999999999996 MPa.
+test "rounding doesn't let the gate drop a cycle of exactly its range" with scenarios {
+  with_inputs(() => {
+    rows = "0,0\n1,1000\n2,600\n3,1000\n4,0\n"
+    expect run_on(rows, "0,4,A\n", "--modulus 70.1 --gate 28.04 -f summary").stdout
+      .contains("in 1 full cycle and 2 half cycles. The 28.04 MPa gate dropped 0 other points.")
+  })
+}
+
 test "a wrong command line, or a file that can't be used, has its own exit code" with scenarios {
   with_inputs(() => {
     expect run_command("strain log missing") == refusal(2, "missing: no such file or folder")
