@@ -2,6 +2,7 @@
 
 ## Open questions about the spec
 - Is adding a row to a duty "planning more" (rule 11)? It's taken not to be, since the year's rule doesn't allow it. A maneuver that gains a row of runs joins the shared cycles that it ran in, and lowers their least if its factor is their smallest, even one above the record's pace. Changing a row from runs to hours can likewise lower their most.
+- Does the fatigue limit have to be exact for a mean within about a millionth of the strength (or of the offset, if that's larger)? It's taken not to. Goodman's rule there multiplies a range, and its rounding, about a million times or more, so a corrected range that's very near the limit can still fall on the wrong side.
 
 ## Rules that must always hold
 1. Every retained turning point is in one full cycle, or else in the chain of half cycles. None is lost or used twice.
@@ -31,6 +32,7 @@
 - The fatigue curve is straight between its points on log-log axes, and is extended past both ends. Going past the top gets a warning. Its rows may be in any order, but a larger range has to have fewer cycles.
 - With `--ultimate`, a compressive mean earns no credit. The fatigue limit applies to the corrected range, but the chart shows the measured one.
 - A stress within one part in 10^15 of the ultimate strength counts as reaching it, so that rounding can't let one that's exactly the strength through. An offset widens that margin by one part in 10^15 of its own size.
+- A corrected range within half a billionth of the fatigue limit or of the curve's end counts as being at it, so it does damage at the limit, and gets no warning at the end. A range within one part in 10^15 of the gate is kept.
 - The modulus has to be from 0.001 to 2000 GPa, which catches one that's given in MPa.
 - Log entries may be in any order, and those outside the record are left out. Names that differ only in case are one maneuver.
 - The names of a cycle's maneuvers are joined with " + ". A name that has such a + of its own, or starts with a quote, is put in quotes.

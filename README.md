@@ -70,7 +70,7 @@ A cycle that isn't shared counts its damage times its maneuver's factor. A share
 ## What's proved, and what's tested
 The proofs cover the work in the middle: after the files and options have been read, and before anything is printed or drawn. They share three gaps:
 - **The formulas are only tested.** Those turn strain into stress, apply Goodman's rule, look damage up on the curve, and work out a maneuver's factor and the years of life. So it's proved which cycles there are and where their damage goes, but not that a damage or a life is the right number.
-- **Stresses are compared after rounding.** A cycle that's exactly at the gate, the fatigue limit or a cell's edge can fall on the wrong side of it. REVIEWS.md has examples.
+- **Stresses are compared after rounding.** The gate, the fatigue limit and the curve's end allow for that, as NOTES.md describes, but it's only tested that a range that's exactly at one falls on the right side. A cycle that's exactly on a cell's edge can be drawn in the next cell.
 - **That good input isn't refused is only tested.**
 
 Proved, for every record:
@@ -78,7 +78,7 @@ Proved, for every record:
 - **Counting.** Each turning point is in one full cycle or in two half cycles, and each end of the record is in one half cycle. Before the gate, the cycles add up to exactly the rising and falling from sample to sample, and one of them runs between the highest sample and the lowest.
 - **Pairing.** A full cycle is a closed loop within the swing around it, and cycles nest and never cross. The half cycles run from one end of the record to the other, and nothing more can close among them.
 - **Spans.** A full cycle's span ends just when the strain reaches its closing point, even one that the gate drops. A half cycle's ends at its second point.
-- **The gate.** It drops the full cycles that are under it, and nothing else. Every other point is still accounted for, and the numbers of retained and dropped points are right. It changes no retained cycle's span or maneuvers, or which made its peak and its valley.
+- **The gate.** It drops the full cycles that are under it by more than rounding, and nothing else. Every other point is still accounted for, and the numbers of retained and dropped points are right. It changes no retained cycle's span or maneuvers, or which made its peak and its valley.
 - **The offset.** It's added to each cycle's from, to and mean. It changes no cycle's range, count, times, span or maneuvers, nor which cycles the gate drops. Without `--ultimate`, it changes no cycle's damage.
 - **Goodman's rule.** It turns a cycle's range into its *corrected range*, which is never smaller. Of two cycles about the same mean, the larger never gets the smaller corrected range. A larger offset never lowers a corrected range. All of that is for a strength from 1 to 10,000,000 MPa, and a mean that isn't within a millionth of the strength.
 - **Damage.** A cycle's damage is what the curve gives for its corrected range, times its count. The total is the sum of the cycles'. That a full cycle counts 1 and a half cycle 0.5 is only tested.

@@ -185,7 +185,7 @@ fn retained_cycles(count: Count, timeline: Timeline, method: Method) -> List<Cyc
     range = method.stress_change((second.strain - first.strain).abs())
 
     // Gating whole cycles, after the count, leaves every other cycle just as it was.
-    if counted.kind == :full and range < method.gate { continue }
+    if counted.kind == :full and method.is_under_gate(range) { continue }
 
     mean = method.stress_change(first.strain + second.strain) / 2.0 + method.offset
     proof mean_is_under_ultimate(method, first.strain, second.strain)
@@ -274,12 +274,12 @@ spec fn halves_at(cycle: Cycle, point: Point) -> Int {
   if cycle.start == point.left or cycle.end == point.reached { cycle.kind.halves } else { 0 }
 }
 
-// Whether it's a full cycle under the gate.
+// Whether it's a full cycle under the gate, by more than rounding.
 spec fn is_noise(counted: rainflow.Cycle, points: [Point], method: Method) -> Bool {
   counted.kind == :full
     and counted.from < counted.to < points.size
     and method.stress_change((points[counted.to].strain - points[counted.from].strain).abs())
-      < method.gate
+      < 0.999_999_999_999_999 * method.gate
 }
 
 spec fn is_dropped(at: Int, count: Count, method: Method) -> Bool {
@@ -473,6 +473,9 @@ fn Method.reaches_ultimate(self, strain: Int) -> Bool {
   @ultimate is some(ultimate)
     and @stress(strain) >= 0.999_999_999_999_999 * ultimate - 1e-15 * @offset.abs()
 }
+
+// Rounding can likewise leave a range that's exactly the gate a few bits under it.
+fn Method.is_under_gate(self, range: F64) -> Bool { range < 0.999_999_999_999_999 * @gate }
 
 // The range about a mean of zero that does the same damage, by Goodman's rule. Compression earns no
 // credit. It's none if the mean alone would break the part.

@@ -62,12 +62,19 @@ fn check_falls(lower: Point, higher: Point) {
 
 pub fn Curve.highest_range(self) -> F64 { @points[@points.size - 1].range }
 
+// Rounding can leave a range that's exactly at the fatigue limit or the curve's end on either side
+// of it, and Goodman's rule magnifies that as the mean nears the strength. So a range that's this
+// close, as a fraction, counts as being there.
+const rounding = 5e-10
+
+pub fn Curve.is_past_end(self, range: F64) -> Bool { range > (1.0 + rounding) * @highest_range() }
+
 // The fraction of the part's life that one full cycle of this range uses. The curve is straight
 // between its points on log-log axes, and carries straight on past both ends.
 pub fn Curve.damage(self, range: F64) -> F64 {
   tested claim not (result < 0.0)  // The prover can't follow `exp`.
 
-  if range < @fatigue_limit { return 0.0 }
+  if range < (1.0 - rounding) * @fatigue_limit { return 0.0 }
 
   above = @points.partition_point(point => point.range <= range).clamp(1, @points.size - 1)
   (lower, higher) = (@points[above - 1], @points[above])

@@ -127,7 +127,7 @@ pub fn warnings(assessed: Assessment) -> List<Text> {
   }
 
   highest = assessed.method.curve.highest_range()
-  beyond = assessed.cycles.count(cycle => cycle.equivalent_range > highest)
+  beyond = assessed.cycles.count(cycle => assessed.method.curve.is_past_end(cycle.equivalent_range))
   if beyond > 0 {
     found.push(
       "The fatigue curve ends at {highest} MPa, and was extended for {noun(beyond, "larger cycle")}."
