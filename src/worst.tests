@@ -1,4 +1,4 @@
-import ./fixtures { assess_busy, assess_plain }
+import ./fixtures { assess_busy, assess_plain, assess_text, cubic_method }
 
 test "the worst cycles are picked by damage, where a half cycle counts half" {
   // The full cycle of 90 does more damage than the half cycle of 100.
@@ -89,4 +89,16 @@ test "a close-up shows all of a long way back, with each maneuver under it" {
   }
 
   expect not drawn.text().contains("Later")
+}
+
+test "a close-up stays close, even between long steps" {
+  rows = "0,0\n36000,0\n36001,900\n36002,100\n36003,800\n36004,0\n86400,0\n"
+  log = "0,36000,Standstill\n36000,36004,Start\n36004,86400,Standstill\n"
+  assessed = assess_text(cubic_method(), "time,microstrain\n{rows}", log)
+  drawn = Html.join(card(assessed, assessed.cycles[0], 1, 456.0).shapes)
+
+  // It shows the rise's one second and ten on either side, at 20 pixels each from x = 32.
+  expect xs_of_lines(drawn, "{red}") == [["232", "252"]]
+  expect xs_of_lines(drawn, "{context_color}") == [["32", "232", "252", "272", "292", "312", "452"]]
+  expect drawn.text().contains("<title>Start</title>\n<rect x=\"232\" y=\"166\" width=\"80\"")
 }
