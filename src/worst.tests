@@ -102,3 +102,49 @@ test "a close-up stays close, even between long steps" {
   expect xs_of_lines(drawn, "{context_color}") == [["32", "232", "252", "272", "292", "312", "452"]]
   expect drawn.text().contains("<title>Start</title>\n<rect x=\"232\" y=\"166\" width=\"80\"")
 }
+
+// The points of the first line in this color.
+fn points_of(drawn: Html, color: Str) -> List<(F64, F64)> {
+  line =
+    drawn.text().lines().first_where(shape => shape.contains("stroke=\"{color}\"")) else return []
+  numbers = line.split('"').list()[1].replace(",", " ").words().filter_map(word => word.to_float())
+  List.filled_by(numbers.size / 2, at => (numbers[2 * at], numbers[2 * at + 1]))
+}
+
+type Level = Int where -9 <= it <= 9
+type Power = Int where 0 <= it <= 12
+
+// A step lasts from a microsecond to 11 days. The frame runs from (32, 66) to (1032, 162).
+test "however the samples are spaced, a close-up has its whole span, up close and in its frame" (
+  steps: List<(Power, Level)>,
+) {
+  var text = "time,microstrain\n-1,0\n0,1\n", now = 0
+  for (power, level) in steps {
+    now += 10.pow(power)
+    text.add("{now}e-6,{level}\n")
+  }
+
+  assessed = assess_text(cubic_method(), text, "-1,0.5,Start\n0.5,1000,Run\n")
+  for cycle in assessed.cycles {
+    drawn = Html.join(card(assessed, cycle, 1, 1036.0).shapes)
+    span = points_of(drawn, "{red}") + points_of(drawn, "{way_back_color}")
+    context = points_of(drawn, "{context_color}")
+    expect (span + context).all(((x, y)) => 32.0 <= x <= 1032.0 and 66.0 <= y <= 162.0)
+    expect context[0].0 == 32.0 and context[context.size - 1].0 == 1032.0
+
+    // Positions are rounded to a hundredth of a pixel.
+    (left, right) = (span[0].0, span[span.size - 1].0)
+    expect max(left - 32.0, 1032.0 - right) <= 10.0 * (right - left + 0.011)
+    for band in drawn.text().lines().filter(shape => shape.starts_with("<rect")) {
+      [x, _, width, _] = band.split('"').filter_map(piece => piece.to_float())
+        else panic("a band has a place and a size")
+      expect 32.0 <= x and x + width <= 1032.011
+    }
+  }
+}
+
+test "with even steps, a close-up has ten samples on either side of a short span" {
+  assessed = assess_plain(List.filled(30, 0) + List.filled(30, 50))
+  drawn = Html.join(card(assessed, assessed.cycles[0], 1, 246.0).shapes)
+  expect xs_of_lines(drawn, "{context_color}") == [List.filled_by(22, at => "{32 + 10 * at}")]
+}
