@@ -1,6 +1,6 @@
 # rainflow
 
-Breaks a turbine's strain record into stress cycles by rainflow counting, and shows which maneuvers use up the most fatigue life. It draws one SVG, with a heat map of damage by stress range and mean, damage bars by maneuver, and the record with its worst cycles highlighted and shown close up. A close-up has the cycle's whole span, with the swing out in red, the way back in black and the maneuvers underneath. It can also say what one run or one hour of a maneuver costs, and how many years the part would last under a planned duty.
+Breaks a turbine's strain record into stress cycles by rainflow counting, and shows which maneuvers use up the most fatigue life. It draws one SVG, with a heat map of damage by stress range and mean, damage bars by maneuver, and the record with its worst cycles highlighted and shown close up. A close-up has the cycle's whole span, with the swing out in red, the way back in black and the maneuvers underneath, and at most ten times that long on either side. It can also say what one run or one hour of a maneuver costs, and how many years the part would last under a planned duty.
 
 Build it, and try it on a made-up day at a pumped storage station:
 

@@ -23,6 +23,31 @@ pub spec fn is_in_order(samples: [Sample]) -> Bool {
 pub fn Record.start(self) -> Time { @samples[0].time }
 pub fn Record.end(self) -> Time { @samples[@samples.size - 1].time }
 
+// The record from `start` to `end`, with a sample at each of those.
+pub fn Record.between(self, start: Time, end: Time) -> List<Sample> {
+  require @start() <= start < end <= @end()
+
+  first = @samples.partition_point(sample => sample.time <= start)
+  last = @samples.partition_point(sample => sample.time < end)
+  var samples: List<Sample> = [@sample_at(start)]
+  samples.reserve(last - first + 1)
+  samples.extend(@samples[first..last])
+  samples.push(@sample_at(end))
+  samples
+}
+
+// The strain moves steadily from each sample to the next.
+fn Record.sample_at(self, time: Time) -> Sample {
+  next = @samples[1..].partition_point(sample => sample.time < time) + 1
+  (before, after) = (@samples[next - 1], @samples[next])
+  rise = (after.strain - before.strain).mul_div(
+    time - before.time,
+    after.time - before.time,
+    :half_even,
+  ) else panic("it's a part of the whole rise")
+  Sample { time, strain: before.strain + rise }
+}
+
 // The time from one sample to the next.
 pub data Step { start: Time, length: Int }
 

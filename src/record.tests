@@ -72,3 +72,11 @@ test "the longest steps that a clock allows can be holes, or the median" {
   expect parse("time,microstrain\n-3e11,0\n0,0\n1e-6,0\n").holes()
     == [Step { start: -300_000_000_000_000_000, length: 300_000_000_000_000_000 }]
 }
+
+test "a stretch of the record is cut along the lines between its samples" {
+  (start, end, expected) =
+    each((0, 20, "0:0 4:8 20:-8"), (1, 6, "1:2 4:8 6:6"), (4, 19, "4:8 19:-7"), (5, 6, "5:7 6:6"))
+  record = parse("time,microstrain\n0,0\n4e-6,8e-6\n20e-6,-8e-6\n")
+  expect record.between(start, end).map(sample => "{sample.time}:{sample.strain}").join(" ")
+    == expected
+}

@@ -104,9 +104,15 @@ pub fn panel(assessed: Assessment, picked: [Cycle], width: F64) -> Panel {
 
 fn card(assessed: Assessment, cycle: Cycle, rank: Int, width: F64) -> Panel {
   (first, second, last) = positions(assessed, cycle)
-  context = max((last - first) / 8, 10)
   all = assessed.record.samples
-  samples = all[max(first - context, 0)..min(last + 1 + context, all.size)]
+
+  // The context is some samples on either side, but a long step there would squash the cycle.
+  (context, reach) = (max((last - first) / 8, 10), 10 * cycle.duration())
+  samples = assessed.record.between(
+    max(all[max(first - context, 0)].time, cycle.start - reach),
+    min(all[min(last + context, all.size - 1)].time, cycle.span_end + reach),
+  )
+
   close_up =
     plot.fitted(assessed, samples, Box { x: 32.0, y: 66.0, width: width - 36.0, height: 96.0 }, 4)
 
