@@ -100,3 +100,131 @@ test "the bars that are drawn have every cycle once" {
       == charged.sum(cycle => cycle.kind.cycles())
   }
 }
+
+// Widths in ems, as Chromium draws them with Liberation Sans and its fallbacks. The Chinese
+// character's is that of any font that has it.
+const measured: List<(Str, F64)> = [
+  ("А", 0.667),
+  ("В", 0.667),
+  ("Г", 0.542),
+  ("Е", 0.667),
+  ("Ж", 0.923),
+  ("И", 0.719),
+  ("М", 0.833),
+  ("Н", 0.722),
+  ("О", 0.778),
+  ("П", 0.719),
+  ("Р", 0.667),
+  ("С", 0.722),
+  ("Ы", 0.885),
+  ("Ю", 1.01),
+  ("Љ", 1.057),
+  ("щ", 0.823),
+  ("Ω", 0.748),
+  ("ω", 0.781),
+  ("Խ", 0.922),
+  ("ლ", 1.064),
+  ("ש", 0.708),
+  ("水", 1.0),
+  ("⚡", 1.248),
+  ("Æ", 1.0),
+  ("Ö", 0.778),
+  ("W", 0.944),
+  ("m", 0.833),
+  ("…", 1.0),
+  (" ", 0.278),
+]
+
+// Any other character is taken to be as wide as those of the chart's own words are on average.
+fn true_width(words: Str, size: F64) -> F64 {
+  size * words.char_list().sum(c => measured.first_where(known => known.0 == "{c}")?.1 else 0.46)
+}
+
+fn number_in(shape: Str, attribute: Str) -> F64 {
+  (_, some(rest)) = shape.cut_text(" {attribute}=\"") else panic("the shape has that attribute")
+  rest.cut('"').0.to_float() else panic("it's a number")
+}
+
+// The place on the page of each piece of text, each dot and each rectangle but the paper, with the
+// words of the text.
+fn boxes_in(drawn: Str) -> List<(svg.Box, Text)> {
+  var boxes = List<(svg.Box, Text)>(), origins: List<(F64, F64)> = [(0.0, 0.0)]
+  for shape in drawn.lines()[3..] {
+    (left, top) = origins[origins.size - 1]
+    if shape.strip_prefix("<g transform=\"translate(") is some(rest) {
+      [x, y] =
+        rest.cut(')').0.words().filter_map(word => word.to_float()) else panic("it's a place")
+      origins.push((left + x, top + y))
+    } else if shape.starts_with("<g>") {
+      origins.push((left, top))
+    } else if shape == "</g>" {
+      _ = origins.pop()
+    } else if box_of(shape) is some((box, words)) {
+      boxes.push((svg.Box { ..box, x: left + box.x, y: top + box.y }, words))
+    }
+  }
+
+  boxes
+}
+
+fn box_of(shape: Str) -> (svg.Box, Text)? {
+  if shape.starts_with("<circle") {
+    (x, y, radius) = (number_in(shape, "cx"), number_in(shape, "cy"), number_in(shape, "r"))
+    return (svg.Box { x: x - radius, y: y - radius, width: 2.0 * radius, height: 2.0 * radius }, "")
+  }
+
+  if not shape.starts_with("<rect") and not shape.starts_with("<text") { return none }
+  (x, y) = (number_in(shape, "x"), number_in(shape, "y"))
+  if shape.starts_with("<rect") {
+    return (
+      svg.Box { x, y, width: number_in(shape, "width"), height: number_in(shape, "height") },
+      "",
+    )
+  }
+
+  words = (try shape.cut('>').1).trim_suffix("</text>")
+  size = number_in(shape, "font-size")
+  width = true_width(words, size)
+  before = if shape.contains(`"end"`) {
+    1.0
+  } else if shape.contains(`"middle"`) {
+    0.5
+  } else {
+    0.0
+  }
+
+  (svg.Box { x: x - before * width, y: y - 0.7 * size, width, height: 0.7 * size }, words)
+}
+
+// Draws a chart in which these maneuvers last 2 s each. Returns the text that has `mark` in it and
+// runs into another shape or off the page.
+fn overprinted(names: [Text], mark: Str) -> List<Text> {
+  stresses = List.filled_by(2 * names.size + 1, at => at % 2 * (900 - 10 * at))
+  log = List.filled_by(names.size, at => "{2 * at},{2 * at + 2},{names[at]}\n").join("")
+  assessed = assess_plain(stresses, log)
+  boxes = boxes_in(draw(assessed, 5, year_of(assessed, "")))
+  named = boxes.filter(((_, words)) => words.contains(mark))
+  expect named.size > names.size
+
+  named
+    .filter(
+      ((box, _)) => box.right() > margin + width
+        or boxes.count(((other, _)) => {
+          other.x < box.right()
+            and box.x < other.right()
+            and other.y < box.bottom()
+            and box.y < other.bottom()
+        }) > 1
+    )
+    .map(((_, words)) => words)
+}
+
+test "names in Cyrillic capitals have room, or are cut short" {
+  names: List<Text> = [
+    "ОСТАНОВЛЕННЫЙ АГРЕГАТ",
+    "ПУСК В НАСОСНОМ РЕЖИМЕ",
+    "РАБОТА ПОД ПОЛНОЙ НАГРУЗКОЙ В ГЕНЕРАТОРНОМ РЕЖИМЕ",
+    "СБРОС НАГРУЗКИ",
+  ]
+  expect overprinted(names, "А") == []
+}
