@@ -228,3 +228,24 @@ test "names in Cyrillic capitals have room, or are cut short" {
   ]
   expect overprinted(names, "А") == []
 }
+
+type NameLength = Int where 1 <= it <= 60
+
+// With many maneuvers, the bars' first dot is nearer to their names.
+test "a name in any alphabet has room, or is cut short" (lengths: [NameLength; 3], is_busy: Bool) {
+  letter = each("Ж", "Љ", "щ", "Ω", "ω", "Խ", "ლ", "ש", "水", "⚡", "Æ", "Ö", "W", "m")
+  names =
+    List.filled_by(if is_busy { 30 } else { 4 }, at => "#{at}{letter.repeat(lengths[at % 3])}")
+  expect overprinted(names, "#") == []
+}
+
+test "the key spaces ordinary names evenly, and no short name is cut" {
+  log = "0,1,Pumping\n1,2,Arrêt\n2,3,Пуск в насосном режиме\n3,4,СБРОС НАГРУЗКИ\n"
+  boxes = boxes_in(draw(assess_plain([0, 100, -100, 200, -200], log), 0))
+  expect boxes.all(((_, words)) => not words.contains("…"))
+  lefts = ["Pumping", "Arrêt", "Пуск в насосном режиме"].filter_map(name => {
+    boxes.last_where(((_, words)) => words == name).map(((box, _)) => box.x.to_fixed(2))
+  })
+
+  expect lefts == ["101.00", "179.08", "244.68"]
+}
