@@ -10,7 +10,7 @@ Build it, and try it on a made-up day at a pumped storage station:
     tmp/main tmp/strain.csv examples/log.csv examples/curve.csv --format summary --ultimate 800
     tmp/main tmp/strain.csv examples/log.csv examples/curve.csv --format life --duty examples/duty.csv
 
-Open the chart in a browser, and point at a cell or a bar for its details.
+Open the chart in a browser, and point at a cell or a bar for its details. A name that's too long for its place is cut short. The fit is an estimate, since the viewer picks the font.
 
 ## Inputs
 The files are CSV, in UTF-8, and the duty is optional. Columns are found by name, and others are ignored.

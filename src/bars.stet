@@ -84,6 +84,7 @@ pub proof fn each_cycle_is_in_one_bar(cycles: [Cycle], log: Timeline) {
 const row_height = 21.0
 const label_width = 150.0
 const dots_width = 130.0
+const dot_radius = 4.5
 const share_width = 50.0
 const shared_color = svg.hex(0x52606d)
 
@@ -121,8 +122,9 @@ fn row(assessed: Assessment, bar: Bar, longest: F64, width: F64) -> Panel {
   left = label_width + dots_width + 12.0
   length = if bar.damage == 0.0 { 0.0 } else { bar.damage / longest * (width - left - share_width) }
   color = if bar.maneuvers is [only] { svg.maneuver_color(log, only) } else { shared_color }
+  room = min(label_width, dot_x(log, 0) - dot_radius)
   var shapes: List<Html> = [
-    svg.text(0.0, 14.5, svg.Lettering.label.fitted(bar.label, label_width), :label),
+    svg.text(0.0, 14.5, svg.Lettering.label.fitted(bar.label, room), :label),
     svg.rect(Box { x: left, y: 3.0, width: length, height: 15.0 }, color),
     svg.text(left + length + 6.0, 14.5, wording.share(bar.damage, assessed.damage), :label),
   ]
@@ -131,15 +133,18 @@ fn row(assessed: Assessment, bar: Bar, longest: F64, width: F64) -> Panel {
 }
 
 // Each maneuver has a column of its own, so a shared bar's dots line up with its maneuvers' bars.
+fn dot_x(log: Timeline, maneuver: Maneuver) -> F64 {
+  spacing = dots_width / F64(max(log.names.size, 10))
+  label_width + (F64(maneuver) + 0.5) * spacing
+}
+
 fn dots(log: Timeline, maneuvers: [Maneuver]) -> List<Html> {
   if maneuvers.is_empty() { return [] }
 
-  spacing = dots_width / F64(max(log.names.size, 10))
-  centers =
-    maneuvers.map(maneuver => (label_width + (F64(maneuver) + 0.5) * spacing, row_height / 2.0))
+  centers = maneuvers.map(maneuver => (dot_x(log, maneuver), row_height / 2.0))
   var shapes: List<Html> = [svg.polyline([centers[0], centers[centers.size - 1]], svg.muted)]
   for at, (x, y) in centers {
-    shapes.push(svg.circle(x, y, 4.5, svg.maneuver_color(log, maneuvers[at])))
+    shapes.push(svg.circle(x, y, dot_radius, svg.maneuver_color(log, maneuvers[at])))
   }
 
   shapes

@@ -52,10 +52,13 @@ fn time_axis(whole: Plot, on: Clock, top: F64) -> List<Html> {
 }
 
 fn legend(assessed: Assessment, width: F64) -> Panel {
+  lettering = svg.Lettering.label
   var shapes = List<Html>(), x = 0.0, y = 0.0
   for maneuver, name in assessed.timeline.names {
-    label = svg.Lettering.label.fitted(name, 300.0)
-    room = svg.Lettering.label.width_of(label) + 32.0
+    label = lettering.fitted(name, 300.0)
+
+    // A name with wide letters can use up some of the gap after it, but not all.
+    room = max(lettering.usual_width_of(label) + 32.0, lettering.width_of(label) + 25.0)
     if x + room > width {
       x = 0.0
       y += 20.0
