@@ -100,4 +100,4 @@ Also only tested:
 - The bars and the heat map each add up to the total damage. If every factor is N, the year's damage is N times that total. Both hold only to within rounding, since they add in another order.
 - It stays quick with a long log and a long duty, even if the cycles nest deeply or one swing closes them all.
 - Reading and refusing input, including the duty's limit on hours, and saving the output whole or not at all.
-- All of the drawing and wording, including that the chart, the summary and the CSV show every cycle, and call the shared ones shared.
+- All of the drawing and wording, including that the chart, the summary and the CSV show every cycle, and call the shared ones shared, that a close-up stays close and in its frame, and that names have room.

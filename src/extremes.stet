@@ -36,9 +36,6 @@ pub fn of(items: [Range]) -> Extremes {
 
   var blocks = List<Block>()
   for at, item in items {
-    invariant blocks.size == at
-    invariant every end, block in blocks { joins(block.range, items, block.start, end + 1) }
-
     var block = Block { start: at, range: item }
     if blocks.last() is some(near) and near.start > 0 {
       far = blocks[near.start - 1]
@@ -59,6 +56,7 @@ pub fn Extremes.between(self, start: Size, end: Size) -> Range {
 
   var rest = end - 1, range = @items[rest]
   while rest > start {
+    // It works back from the end, by a whole block if that fits, and otherwise by one item.
     invariant start <= rest < end and joins(range, @items, rest, end)
 
     block = @blocks[rest - 1]

@@ -102,6 +102,7 @@ proof fn over_the_median(lengths: [Int], length: Int) {
   claim (length > 10 * lengths[middle])
     == (2 * lengths.count(other => 10 * other < length) >= lengths.size)
 
+  // Either all up to the median are under a tenth of it, or none from the median on are.
   if length > 10 * lengths[middle] {
     prove lengths == lengths[..middle + 1] + lengths[middle + 1..]
     prove lengths[..middle + 1].count(other => 10 * other < length) == middle + 1

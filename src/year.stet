@@ -283,10 +283,6 @@ pub proof fn equal_factors_scale_the_record(assessed: Assessment, planned: Duty,
   if of(assessed, planned) returns scaled_up
       and (every factor in scaled_up.factors { identical(factor, times) }) {
     spec by_cycle = factors_by_cycle(cycles, log, planned, factors_of(assessed, planned))
-    prove every range in by_cycle {
-      identical(range.least, times) and identical(range.most, times)
-    }
-
     scaled_alike(scaled_up.rows, cycles, log, by_cycle, times)
   }
 }
