@@ -67,6 +67,18 @@ A cycle that isn't shared counts its damage times its maneuver's factor. A share
 
 `--format life` prints the share of the life that a year uses, and how many years that leaves. Then it lists each maneuver's recorded runs and hours, its own unshared damage per run and per hour, and its factor. Last comes the year's least and most damage, with a row for each maneuver's own cycles and for each pair of a peak and a valley. A row adds up its own cycles' least and most. With `--duty`, the chart gains that first sentence, and those rows as bars. Past 12 bars, the last holds all the smallest. The rest of the chart still describes the record.
 
+## Limits
+- The record's end isn't joined to its start, so a short record's life can be far too long. For microstrain 0, 1000, -1000, 0 on the example's curve, it's 60% longer than if that block were written out many times.
+- The fatigue limit needn't be exact for a mean within about a millionth of the ultimate strength, or of the offset if that's larger. Goodman's rule magnifies rounding there, so a range that's very near the limit can fall on the wrong side of it.
+- Raising the number in a duty's row never lengthens the life, but adding a row can, and so can changing one between runs and hours. Either can change the maneuvers that a shared cycle goes by.
+- "Per run" leaves out a maneuver's ringing if a later maneuver closes it, since those cycles are then shared.
+- Even a sliver of time counts as a run, which lowers the factor. A gap of a millisecond in the log can split one start into two, and double the life.
+- `--format life` doesn't say that a gate dropped cycles.
+- Names that differ only in case are one maneuver, but names that differ in their inner spaces are different maneuvers.
+- A quoted cell may run over several lines, even in an ignored column, so ditto marks (`"`) there can swallow rows without a warning.
+- A brief maneuver can be too narrow to see in a close-up.
+- The list of cycles puts a `'` before a name such as `+10 MW`, so that a spreadsheet won't run it as a formula.
+
 ## What's proved, and what's tested
 The proofs cover the work in the middle: after the files and options have been read, and before anything is printed or drawn. They share three gaps:
 - **The formulas are only tested.** Those turn strain into stress, apply Goodman's rule, look damage up on the curve, and work out a maneuver's factor and the years of life. So it's proved which cycles there are and where their damage goes, but not that a damage or a life is the right number.
