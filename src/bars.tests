@@ -1,6 +1,7 @@
 import random
 import ./curve
 import ./fixtures { assess_busy, assess_plain, assess_with, cubic_curve, is_close }
+import ./method { Method }
 
 test "a shared cycle has its own bar, to the same scale" {
   assessed = assess_plain([0, 150, 50, 200], "0,1,Start\n1,3,Run\n")
@@ -68,7 +69,7 @@ test "the smallest accounts are drawn as one bar, with their share and no dots" 
 }
 
 test "a maneuver whose cycles are harmless has an empty bar, and isn't blamed" {
-  method = assessment.Method { curve: curve.parse("{cubic_curve}10,inf\n"), modulus: 1000.0 }
+  method = Method { curve: curve.parse("{cubic_curve}10,inf\n"), modulus: 1000.0 }
   assessed = assess_with(method, [0, 9], "0,1,Idle\n")
   accounts = tally.accounts(assessed.cycles)
   drawn = Html.join(panel(assessed, accounts, 542.0).shapes)

@@ -1,5 +1,5 @@
-import ./assessment { Method }
 import ./fixtures { assess_busy, assess_plain, assess_with, cubic_method, year_of }
+import ./method { Method }
 import ./record
 import ./timeline
 

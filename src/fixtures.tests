@@ -1,8 +1,9 @@
 // Small assessments, for the tests of several modules.
 import random
-import ./assessment { Assessment, Method }
+import ./assessment { Assessment }
 import ./curve
 import ./duty
+import ./method { Method }
 import ./record
 import ./timeline
 import ./year { Year }

@@ -1,4 +1,5 @@
 import ./fixtures { assess_plain, cubic_method, is_close }
+import ./method { Method }
 import ./record
 import ./timeline
 
@@ -34,10 +35,7 @@ test "so do the cells of the smallest swings, about the largest means" (rest: Li
   for second, millionths in rest { text.add("{second},{F64(level) + F64(millionths) / 1e6}\n") }
   strains = record.parse(text)
   log = timeline.parse("start,end,maneuver\n", :seconds, strains.start(), strains.end())
-  expect_right_cells(assessment.assess(strains, log, assessment.Method {
-    ..cubic_method(),
-    modulus,
-  }))
+  expect_right_cells(assessment.assess(strains, log, Method { ..cubic_method(), modulus }))
 }
 
 test "a cell is weighted by its damage, and not by its count" {

@@ -5,12 +5,13 @@
 import cli
 import io
 import system
-import ./assessment { Assessment, Method, Modulus, Offset, Strength }
+import ./assessment { Assessment }
 import ./chart
 import ./curve
 import ./duty { Duty }
 import ./life
 import ./listing
+import ./method { Method, Modulus, Offset, Strength }
 import ./record
 import ./sheet
 import ./summary

@@ -1,6 +1,6 @@
-import ./assessment { Method }
 import ./curve
 import ./fixtures { assess_plain, assess_with, cubic_method }
+import ./method { Method }
 
 test "numbers have three significant digits" {
   numbers = [0.0, 1.0, -12.345, 999.6, 123456.0, 0.00012345, 1.2345e-7, 9.999e-7, 2.5e12]

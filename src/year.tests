@@ -1,6 +1,6 @@
-import ./assessment { Method }
 import ./clock
 import ./fixtures { assess_busy, assess_plain, assess_with, cubic_method, is_close, year_of }
+import ./method { Method }
 
 test "a cycle that isn't shared goes by its own maneuver, whichever made its first point" {
   planned = year_of(assess_plain([0, 0, 100], "0,1,Idle\n1,2,Start\n"), "Idle,7,\nStart,300,\n")
