@@ -2,6 +2,7 @@
 // maneuvers that it spans.
 part proofs/assessment
 
+import ./blame
 import ./clock { Time }
 import ./method { Method, Offset, higher_mean_corrects_more, mean_is_under_ultimate, stress_rises }
 import ./rainflow { Count, Kind }
@@ -145,6 +146,7 @@ pub fn assess(take record: Record, take timeline: Timeline, take method: Method)
   Assessment { record, timeline, method, cycles, retained_points, gated_points, damage }
 }
 
+// The cycles that the gate leaves, in order of their start.
 fn retained_cycles(count: Count, timeline: Timeline, method: Method) -> List<Cycle> {
   spec points = count.points
   proved require is_sound(count)
@@ -155,11 +157,10 @@ fn retained_cycles(count: Count, timeline: Timeline, method: Method) -> List<Cyc
   claim are_retained(result, count.cycles, points, method)
   claim every i in 1..result.size { result[i - 1].start <= result[i].start }
 
-  // `outermost` has the positions of the cycles that no later one has taken in yet.
-  var cycles = List<Cycle>(), outermost = List<Size>()
+  var cycles = List<Cycle>(), finder = blame.Finder.new()
   for at, counted in count.cycles {
     invariant are_retained(cycles, count.cycles[..at], points, method)
-    invariant every position in outermost { position < cycles.size }
+    invariant finder.agrees_with(timeline)
     invariant every cycle in cycles { is_fairly_charged(cycle, timeline) }
 
     // Each cycle adds to either the noise or the cycles that are kept.
@@ -168,34 +169,13 @@ fn retained_cycles(count: Count, timeline: Timeline, method: Method) -> List<Cyc
     prove noise_in(count.cycles[..at + 1], points, method)
       == if is_noise(counted, points, method) { noise + [counted] } else { noise }
 
-    (first, second) = (count.points[counted.from], count.points[counted.to])
-    range = method.stress_change((second.strain - first.strain).abs())
-
     // Gating whole cycles, after the count, leaves every other cycle just as it was.
-    if counted.kind == :full and method.is_under_gate(range) { continue }
+    (first, second) = (count.points[counted.from], count.points[counted.to])
+    if counted.kind == :full and method.is_under_gate(range_of(first, second, method)) { continue }
 
-    mean = method.stress_change(first.strain + second.strain) / 2.0 + method.offset
-    proof mean_is_under_ultimate(method, first.strain, second.strain)
-    equivalent_range =
-      method.equivalent_range(range, mean) else panic("no sample reaches the strength")
     span_end = count.points[counted.span_end].reached
-    inner = pop_inner(edit outermost, cycles, first.left)
-    maneuvers = maneuvers_around(inner, first.left, span_end, timeline)
-    outermost.push(cycles.size)
-    cycles.push(Cycle {
-      kind: counted.kind,
-      reached: first.reached,
-      start: first.left,
-      end: second.reached,
-      span_end,
-      from: method.stress(first.strain),
-      to: method.stress(second.strain),
-      range,
-      mean,
-      equivalent_range,
-      damage: method.curve.damage(equivalent_range) * counted.kind.cycles(),
-      maneuvers,
-    })
+    maneuvers = finder.maneuvers_in(first.left, span_end, timeline)
+    cycles.push(cycle_of(counted.kind, first, second, span_end, maneuvers, method))
 
     // The points are in order of time, so a cycle's times pick out just its own two.
     prove every i, point in points {
@@ -209,52 +189,42 @@ fn retained_cycles(count: Count, timeline: Timeline, method: Method) -> List<Cyc
   cycles
 }
 
-// Removes the cycles that start after `start` from `outermost`, and returns the longest of them.
-fn pop_inner(edit outermost: List<Size>, cycles: [Cycle], start: Time) -> Cycle? {
-  proved require every at in outermost { at < cycles.size }
-  claim every at in outermost { at < cycles.size }
-  claim if result is some(inner) {
-    any cycle in cycles { identical(cycle, inner) }
-  }
+// Works out the stresses and the damage of a cycle between two turning points.
+fn cycle_of(
+  kind: Kind,
+  first: Point,
+  second: Point,
+  span_end: Time,
+  take maneuvers: Frozen<List<Maneuver>>,
+  method: Method,
+) -> Cycle {
+  proved require first.strain != second.strain
+  proved require not method.reaches_ultimate(first.strain)
+    and not method.reaches_ultimate(second.strain)
 
-  earlier = outermost.find_last_where(at => cycles[at].start < start).map(last => last + 1) else 0
-  longest = outermost[earlier..].max_by(at => cycles[at].duration()).map(at => cycles[at])
-  outermost.truncate(earlier)
-  longest
+  range = range_of(first, second, method)
+  mean = method.stress_change(first.strain + second.strain) / 2.0 + method.offset
+  proof mean_is_under_ultimate(method, first.strain, second.strain)
+  equivalent_range =
+    method.equivalent_range(range, mean) else panic("no sample reaches the strength")
+  Cycle {
+    kind,
+    reached: first.reached,
+    start: first.left,
+    end: second.reached,
+    span_end,
+    from: method.stress(first.strain),
+    to: method.stress(second.strain),
+    range,
+    mean,
+    equivalent_range,
+    damage: method.curve.damage(equivalent_range) * kind.cycles(),
+    maneuvers,
+  }
 }
 
-// The maneuvers from `start` to `end`. A dying vibration can leave any number of cycles for one
-// swing to close, so a cycle shares the list of the one inside it if it has nothing to add.
-fn maneuvers_around(
-  inner: Cycle?,
-  start: Time,
-  end: Time,
-  timeline: Timeline,
-) -> Frozen<List<Maneuver>> {
-  spec runs = timeline.runs
-  proved require runs.size > 0 and runs[0].start <= start < end <= runs[runs.size - 1].end
-  proved require if inner is some(cycle) { is_fairly_charged(cycle, timeline) }
-  claim are_just_those_between(result, start, end, timeline)
-
-  if inner is some(cycle)
-      and start <= cycle.start
-      and cycle.span_end <= end
-      and is_subset(timeline.maneuvers_between(start, cycle.start), cycle.maneuvers)
-      and is_subset(timeline.maneuvers_between(cycle.span_end, end), cycle.maneuvers) {
-    return cycle.maneuvers
-  }
-
-  Frozen.of(timeline.maneuvers_between(start, end))
-}
-
-fn is_subset(maneuvers: [Maneuver], sorted: [Maneuver]) -> Bool {
-  claim if result {
-    every maneuver in maneuvers { sorted.has(maneuver) }
-  }
-
-  maneuvers.all(
-    maneuver => sorted.get(sorted.partition_point(other => other < maneuver)) == maneuver
-  )
+fn range_of(first: Point, second: Point, method: Method) -> F64 {
+  method.stress_change((second.strain - first.strain).abs())
 }
 
 spec fn halves_at(cycle: Cycle, point: Point) -> Int {
@@ -305,26 +275,7 @@ spec fn is_span_end(time: Time, counted: rainflow.Cycle, points: [Point]) -> Boo
 
 spec fn is_fairly_charged(cycle: Cycle, timeline: Timeline) -> Bool {
   cycle.start < cycle.end <= cycle.span_end
-    and are_just_those_between(cycle.maneuvers, cycle.start, cycle.span_end, timeline)
-}
-
-// Whether there are some maneuvers, each listed once, and they're just those that ran in that time.
-spec fn are_just_those_between(
-  maneuvers: [Maneuver],
-  start: Time,
-  end: Time,
-  timeline: Timeline,
-) -> Bool {
-  maneuvers.size > 0
-    and (every i in 1..maneuvers.size { maneuvers[i - 1] < maneuvers[i] })
-    and (every maneuver in maneuvers {
-      any run in timeline.runs {
-        run.maneuver == maneuver and run.start < end and start < run.end
-      }
-    })
-    and (every run in timeline.runs {
-      if run.start < end and start < run.end { maneuvers.has(run.maneuver) }
-    })
+    and blame.are_just_those_between(cycle.maneuvers, cycle.start, cycle.span_end, timeline)
 }
 
 // A sample that's added along a steady rise or fall changes nothing about any cycle: not its times,
