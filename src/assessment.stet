@@ -29,6 +29,7 @@ pub data Cycle {
 }
 
 pub fn Cycle.duration(self) -> Int { @span_end - @start }
+pub fn Cycle.is_shared(self) -> Bool { blame.is_shared(@maneuvers) }
 
 // The maneuvers that made the cycle's peak and its valley. The strain may have rested at the first
 // point, so the one that brought it there needn't be in the span.

@@ -2,6 +2,9 @@
 import ./clock { Time }
 import ./timeline { Maneuver, Timeline }
 
+// Whether a cycle that's charged to these maneuvers is shared.
+pub fn is_shared(maneuvers: [Maneuver]) -> Bool { maneuvers.size > 1 }
+
 data Span { start: Time, end: Time, maneuvers: Frozen<List<Maneuver>> }
 
 // A dying vibration can leave any number of nested cycles for one swing to close, and searching the

@@ -26,7 +26,7 @@ pub fn write<E>(assessed: Assessment, add: fn([u8]) fails E) fails E {
       writer.write_cell("{number}")
     }
 
-    writer.write_cell(if cycle.maneuvers.size > 1 { "yes" } else { "no" })
+    writer.write_cell(if cycle.is_shared() { "yes" } else { "no" })
     writer.write_cell(wording.name_list(assessed.timeline, cycle.maneuvers))
     add(writer.take_text())
   }

@@ -22,6 +22,7 @@ pub spec fn is_in_order(samples: [Sample]) -> Bool {
 
 pub fn Record.start(self) -> Time { @samples[0].time }
 pub fn Record.end(self) -> Time { @samples[@samples.size - 1].time }
+pub fn Record.length(self) -> Int { @end() - @start() }
 
 // The record from `start` to `end`, with a sample at each of those.
 pub fn Record.between(self, start: Time, end: Time) -> List<Sample> {

@@ -1,4 +1,4 @@
-// What the three input files have in common: CSV with named columns, and errors that give a line.
+// What the input files have in common: CSV with named columns, and errors that give a line.
 import csv
 import unicode
 

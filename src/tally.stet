@@ -2,12 +2,13 @@
 part proofs/tally
 
 import ./assessment { Cycle }
+import ./blame
 import ./timeline { Maneuver }
 
 pub data Total { cycles: F64, damage: F64 }
 pub data Account { maneuvers: List<Maneuver>, total: Total }
 
-pub fn Account.is_shared(self) -> Bool { @maneuvers.size > 1 }
+pub fn Account.is_shared(self) -> Bool { blame.is_shared(@maneuvers) }
 
 // The most damaging account comes first.
 pub fn accounts(cycles: [Cycle]) -> List<Account> {

@@ -1,5 +1,6 @@
 // The numbers and sentences that the chart and the summary both show.
 import ./assessment { Assessment }
+import ./blame
 import ./clock { Clock, Time }
 import ./record
 import ./timeline { Maneuver, Timeline }
@@ -71,11 +72,11 @@ fn quoted_if_needed(name: Str) -> Text {
 // Who a cycle is charged to.
 pub fn owner(log: Timeline, maneuvers: [Maneuver]) -> Text {
   names = name_list(log, maneuvers)
-  if maneuvers.size > 1 { "Shared: {names}" } else { names }
+  if blame.is_shared(maneuvers) { "Shared: {names}" } else { names }
 }
 
 pub fn life_used(assessed: Assessment) -> Text {
-  length = duration(assessed.record.end() - assessed.record.start())
+  length = duration(assessed.record.length())
   if assessed.damage == 0.0 {
     return "This record of {length} uses none of the fatigue life."
   }

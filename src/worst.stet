@@ -118,11 +118,7 @@ fn card(assessed: Assessment, cycle: Cycle, rank: Int, width: F64) -> Panel {
 
   share = wording.share(cycle.damage, assessed.damage)
   owner = wording.owner(assessed.timeline, cycle.maneuvers)
-  short_owner = if cycle.maneuvers.size > 1 {
-    "Shared by {cycle.maneuvers.size} maneuvers"
-  } else {
-    owner
-  }
+  short_owner = if cycle.is_shared() { "Shared by {cycle.maneuvers.size} maneuvers" } else { owner }
 
   size = "{wording.rounded(cycle.range)} MPa {cycle.kind.name} cycle, over {wording.duration(cycle.duration())}"
   var shapes = badge(8.5, 9.0, rank)

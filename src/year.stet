@@ -83,7 +83,7 @@ pub fn total(rows: [Row]) -> Range {
 fn factors_of(assessed: Assessment, planned: Duty) -> List<F64> {
   claim every factor in result { factor >= 0.0 }
 
-  length = assessed.record.end() - assessed.record.start()
+  length = assessed.record.length()
   List.filled_by(
     assessed.timeline.names.size,
     maneuver => duty.factor(planned.plans.get(maneuver), assessed.timeline.usage(maneuver), length),
@@ -162,7 +162,7 @@ fn source_of(cycle: Cycle, log: Timeline) -> Source {
     :shared(peak, valley) => cycle.maneuvers.size != 1 and (peak, valley) == cycle.makers(log)
   }
 
-  if cycle.maneuvers.size == 1 { return :own(cycle.maneuvers[0]) }
+  if not cycle.is_shared() { return :own(cycle.maneuvers[0]) }
   (peak, valley) = cycle.makers(log)
   :shared(peak, valley)
 }
@@ -311,7 +311,7 @@ pub proof fn planning_more_never_lengthens_life(assessed: Assessment, less: Duty
         less.plans.get(at),
         more.plans.get(at),
         assessed.timeline.usage(at),
-        assessed.record.end() - assessed.record.start(),
+        assessed.record.length(),
       )
     }
 
