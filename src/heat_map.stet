@@ -14,6 +14,19 @@ data Cell { column: Int, row: Int, total: Total }
 data Matrix { means: Axis, ranges: Axis, cells: List<Cell> }
 
 fn matrix_of(cycles: [Cycle]) -> Matrix {
+  // A record that never moves has no cycles, and gets an empty map around zero.
+  all_means = cycles.map(cycle => cycle.mean)
+  (low, high) = (all_means.min() else 0.0, all_means.max() else 0.0)
+  largest = cycles.map(cycle => cycle.range).max() else 0.0
+
+  // If the means are all much the same, zooming in would make their differences look important.
+  padding = max(largest / 2.0 - (high - low), 0.0) / 2.0
+  means = axis.covering(low - padding, high + padding, most_bins)
+  ranges = axis.covering(0.0, largest, most_bins)
+  matrix_on(means, ranges, cycles)
+}
+
+fn matrix_on(means: Axis, ranges: Axis, cycles: [Cycle]) -> Matrix {
   // Each cycle is in just one cell, which is the one at its mean and its range.
   claim every cycle in cycles {
     result.cells.count(
@@ -31,46 +44,9 @@ fn matrix_of(cycles: [Cycle]) -> Matrix {
     )
   }
 
-  // A record that never moves has no cycles, and gets an empty map around zero.
-  all_means = cycles.map(cycle => cycle.mean)
-  (low, high) = (all_means.min() else 0.0, all_means.max() else 0.0)
-  largest = cycles.map(cycle => cycle.range).max() else 0.0
-
-  // If the means are all much the same, zooming in would make their differences look important.
-  padding = max(largest / 2.0 - (high - low), 0.0) / 2.0
-  means = axis.covering(low - padding, high + padding, most_bins)
-  ranges = axis.covering(0.0, largest, most_bins)
-
-  places = cycles.map(cycle => place_of(cycle, means, ranges))
-  groups = tally.group(places)
-  var cells = List<Cell>()
-  for (column, row), members in groups {
-    invariant every place in places {
-      cells.count(cell => (cell.column, cell.row) == place) == if _rest.has(place) { 0 } else { 1 }
-    }
-
-    invariant every cell in cells {
-      tally.is_total_of(
-        cell.total,
-        cycles.filter(cycle => place_of(cycle, means, ranges) == (cell.column, cell.row)),
-      )
-    }
-
-    prove identical(
-      members.map(at => cycles[at]),
-      cycles.filter(cycle => place_of(cycle, means, ranges) == (column, row)),
-    ) by {
-      prove every n in 0..=places.size {
-        identical(
-          range_list(0, n).filter(at => places[at] == (column, row)).map(at => cycles[at]),
-          cycles[..n].filter(cycle => place_of(cycle, means, ranges) == (column, row)),
-        )
-      }
-    }
-
-    cells.push(Cell { column, row, total: tally.total_of(cycles, members) })
-  }
-
+  groups = tally.groups_by(cycles, cycle => place_of(cycle, means, ranges))
+  prove every cycle in cycles { place_of(cycle, means, ranges) returns _ }
+  cells = groups.map(group => Cell { column: group.key.0, row: group.key.1, total: group.total })
   Matrix { means, ranges, cells }
 }
 

@@ -1,4 +1,5 @@
-// Adds up damage by maneuver. A shared cycle is in one account, for the set of maneuvers it spans.
+// Adds up cycles by any key, and by maneuver. A shared cycle is in one account, for the set of
+// maneuvers that it spans.
 part proofs/tally
 
 import ./assessment { Cycle }
@@ -27,40 +28,64 @@ pub fn accounts(cycles: [Cycle]) -> List<Account> {
     every i in 0..j { not (result[i].total.damage < result[j].total.damage) }
   }
 
-  keys = cycles.map(cycle => cycle.maneuvers)
-  groups = group(keys)
-  var found = List<Account>()
-  for maneuvers, members in groups {
-    invariant every cycle in cycles {
-      found.count(account => account.maneuvers == cycle.maneuvers)
-        == if _rest.has(cycle.maneuvers) { 0 } else { 1 }
-    }
-
-    invariant every account in found {
-      is_total_of(account.total, cycles.filter(cycle => cycle.maneuvers == account.maneuvers))
-    }
-
-    prove identical(
-      members.map(at => cycles[at]),
-      cycles.filter(cycle => cycle.maneuvers == maneuvers),
-    ) by {
-      prove every n in 0..=keys.size {
-        identical(
-          range_list(0, n).filter(at => keys[at] == maneuvers).map(at => cycles[at]),
-          cycles[..n].filter(cycle => cycle.maneuvers == maneuvers),
-        )
-      }
-    }
-
-    found.push(Account { maneuvers, total: total_of(cycles, members) })
-  }
-
+  var found = groups_by(cycles, cycle => cycle.maneuvers)
+    .map(group => Account { maneuvers: group.key, total: group.total })
   found.sort_by(account => -account.total.damage)
   found
 }
 
-// Returns the positions at which each key is found.
-pub fn group<K: Key + Copy>(keys: [K]) -> Map<K, List<Size>> {
+// The cycles that have one key. `members` are their positions among all the cycles.
+pub data Group<K> { key: K, members: List<Size>, total: Total }
+
+// Groups the cycles by a key, and adds up each group.
+pub fn groups_by<K: Key + Copy>(cycles: [Cycle], key_of: fn(Cycle) -> K) -> List<Group<K>> {
+  // Each cycle has just one group, which is the one for its own key.
+  claim every cycle in cycles { result.count(group => group.key == key_of(cycle)) == 1 }
+
+  // A group has those cycles, each once, and no others.
+  claim every group in result {
+    group.members == range_list(0, cycles.size).filter(at => key_of(cycles[at]) == group.key)
+  }
+
+  claim every group in result {
+    is_total_of(group.total, cycles.filter(cycle => key_of(cycle) == group.key))
+  }
+
+  keys = cycles.map(cycle => key_of(cycle))
+  positions = positions_by_key(keys)
+  var groups = List<Group<K>>()
+  for key, members in positions {
+    invariant every at in 0..cycles.size {
+      groups.count(group => group.key == keys[at]) == if _rest.has(keys[at]) { 0 } else { 1 }
+    }
+
+    invariant every group in groups {
+      group.members == range_list(0, cycles.size).filter(at => key_of(cycles[at]) == group.key)
+    }
+
+    invariant every group in groups {
+      is_total_of(group.total, cycles.filter(cycle => key_of(cycle) == group.key))
+    }
+
+    prove identical(
+      members.map(at => cycles[at]),
+      cycles.filter(cycle => key_of(cycle) == key),
+    ) by {
+      prove every n in 0..=keys.size {
+        identical(
+          range_list(0, n).filter(at => keys[at] == key).map(at => cycles[at]),
+          cycles[..n].filter(cycle => key_of(cycle) == key),
+        )
+      }
+    }
+
+    groups.push(Group { key, members, total: total_of(cycles, members) })
+  }
+
+  groups
+}
+
+fn positions_by_key<K: Key + Copy>(keys: [K]) -> Map<K, List<Size>> {
   // Each position is listed under its own key, just once, and under no other.
   claim every at in 0..keys.size {
     result.get(keys[at]) is some(members) and members.count(member => member == at) == 1
@@ -102,7 +127,7 @@ pub spec fn is_total_of(total: Total, cycles: [Cycle]) -> Bool {
     and identical(total.damage, cycles.sum(cycle => cycle.damage))
 }
 
-pub fn total_of(cycles: [Cycle], members: [Size]) -> Total {
+fn total_of(cycles: [Cycle], members: [Size]) -> Total {
   proved require members.size > 0 and every at in members { at < cycles.size }
   claim is_total_of(result, members.map(at => cycles[at]))
 

@@ -106,46 +106,17 @@ fn rows_of(cycles: [Cycle], log: Timeline, times: [Range]) -> List<Row> {
   }
 
   // The rows' order doesn't depend on the factors.
-  claim result.map(row => row.source)
-    == tally.group(cycles.map(cycle => source_of(cycle, log))).keys()
+  claim result.map(row => row.source) == groups_by_source(cycles, log).map(group => group.key)
 
-  sources = cycles.map(cycle => source_of(cycle, log))
-  var rows = List<Row>()
-  groups = tally.group(sources)
-  for source, members in groups {
-    invariant every at in 0..cycles.size {
-      rows.count(row => row.source == sources[at]) == if _rest.has(sources[at]) { 0 } else { 1 }
-    }
+  groups_by_source(cycles, log).map(group => Row {
+    source: group.key,
+    recorded: group.total.damage,
+    damage: scaled(group.members, cycles, times),
+  })
+}
 
-    invariant every row in rows {
-      identical(row.recorded, damage_from(row.source, cycles, log))
-    }
-
-    invariant every row in rows {
-      identical(row.damage, added_up(members_of(row.source, cycles, log), cycles, times))
-    }
-
-    prove identical(
-      members.map(at => cycles[at]),
-      cycles.filter(cycle => source_of(cycle, log) == source),
-    ) by {
-      prove every n in 0..=sources.size {
-        identical(
-          range_list(0, n).filter(at => sources[at] == source).map(at => cycles[at]),
-          cycles[..n].filter(cycle => source_of(cycle, log) == source),
-        )
-      }
-    }
-
-    prove members == members_of(source, cycles, log)
-    rows.push(Row {
-      source,
-      recorded: tally.total_of(cycles, members).damage,
-      damage: scaled(members, cycles, times),
-    })
-  }
-
-  rows
+fn groups_by_source(cycles: [Cycle], log: Timeline) -> List<tally.Group<Source>> {
+  tally.groups_by(cycles, cycle => source_of(cycle, log))
 }
 
 spec fn members_of(source: Source, cycles: [Cycle], log: Timeline) -> [Int] {
