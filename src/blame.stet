@@ -45,7 +45,7 @@ fn Span.has_all_between(self, start: Time, end: Time, timeline: Timeline) -> Boo
   start <= @start
     and @end <= end
     and is_subset(timeline.maneuvers_between(start, @start), @maneuvers)
-    and is_subset(timeline.maneuvers_between(@end, end), @maneuvers)
+    and (@end == end or is_subset(timeline.maneuvers_between(@end, end), @maneuvers))
 }
 
 fn is_subset(maneuvers: [Maneuver], sorted: [Maneuver]) -> Bool {

@@ -46,7 +46,8 @@ pub fn Timeline.runs_between(self, from: Time, to: Time) -> (Size, Size) {
 }
 
 // Returns the maneuvers that ran for any time between `from` and `to`, in order and each once.
-pub fn Timeline.maneuvers_between(self, from: Time, to: Time) -> List<Maneuver> {
+// It's inline since it runs up to three times for every cycle.
+pub inline fn Timeline.maneuvers_between(self, from: Time, to: Time) -> List<Maneuver> {
   claim every maneuver in result {
     any run in @runs {
       run.maneuver == maneuver and run.start < to and from < run.end
