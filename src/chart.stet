@@ -17,11 +17,14 @@ const margin = 40.0
 const gap = 32.0
 const width = 1200.0  // between the margins
 
-pub fn draw(assessed: Assessment, most_marked: Size, planned: Year? = none) -> Text {
+pub fn draw(assessed: Assessment, most_marked: Size, planned_year: Year? = none) -> Text {
   accounts = tally.accounts(assessed.cycles)
   picked = worst.pick(assessed.cycles, most_marked)
-  var panels: List<Panel> = [header(assessed, accounts, planned), damage_panels(assessed, accounts)]
-  if planned is some(year) { panels.push(year_bars.panel(year, assessed.timeline, width)) }
+  var panels: List<Panel> = [
+    header(assessed, accounts, planned_year),
+    damage_panels(assessed, accounts),
+  ]
+  if planned_year is some(year) { panels.push(year_bars.panel(year, assessed.timeline, width)) }
   panels.push(trace.panel(assessed, picked, width))
   if not picked.is_empty() { panels.push(worst.panel(assessed, picked, width)) }
   panels.push(footer(assessed))
@@ -35,14 +38,14 @@ pub fn draw(assessed: Assessment, most_marked: Size, planned: Year? = none) -> T
   svg.document(width + 2.0 * margin, y, title, shapes)
 }
 
-fn header(assessed: Assessment, accounts: [Account], planned: Year?) -> Panel {
+fn header(assessed: Assessment, accounts: [Account], planned_year: Year?) -> Panel {
   var shapes: List<Html> = [
     svg.text(0.0, 20.0, title, :title),
     svg.text(0.0, 48.0, wording.life_used(assessed), :lead),
     svg.text(0.0, 70.0, bars.verdict(assessed, accounts), :lead),
   ]
   var y = 70.0
-  if planned is some(year) {
+  if planned_year is some(year) {
     y += 22.0
     shapes.push(svg.text(0.0, y, life.verdict(year), :lead))
   }

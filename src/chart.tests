@@ -20,9 +20,10 @@ test "a maneuver's name can't break the picture" {
 
 test "a duty adds to the chart, and changes nothing that it says about the record" {
   assessed = assess_busy(each(0..3), 5)
-  planned = year_of(assessed, "M0,0,\nM1,,3000\n")
-  (plain, drawn) = (draw(assessed, 5), draw(assessed, 5, planned))
-  expect drawn.contains(">{life.verdict(planned)}<") and drawn.contains("Damage in a planned year")
+  planned_year = year_of(assessed, "M0,0,\nM1,,3000\n")
+  (plain, drawn) = (draw(assessed, 5), draw(assessed, 5, planned_year))
+  expect drawn.contains(">{life.verdict(planned_year)}<")
+    and drawn.contains("Damage in a planned year")
   expect not plain.contains("year")
 
   lines = Set.of(drawn.lines())

@@ -13,7 +13,7 @@ pub data Duty { plans: Map<Maneuver, Plan> = Map() }
 
 // How many times a year does what the record has of a maneuver. With no plan, it keeps the pace of
 // the record, whose length is in microseconds.
-pub fn factor(plan: Plan?, recorded: Usage, record_length: Int) -> F64 {
+pub fn factor_for(plan: Plan?, recorded: Usage, record_length: Int) -> F64 {
   claim if recorded.runs > 0 and recorded.duration > 0 and record_length > 0 { result >= 0.0 }
 
   match plan {
@@ -35,7 +35,9 @@ pub proof fn more_has_larger_factor(less: Plan?, more: Plan?, recorded: Usage, r
   require is_at_least(more, less)
   require recorded.runs > 0 and recorded.duration > 0 and record_length > 0
 
-  claim 0.0 <= factor(less, recorded, record_length) <= factor(more, recorded, record_length)
+  claim 0.0
+    <= factor_for(less, recorded, record_length)
+    <= factor_for(more, recorded, record_length)
 }
 
 pub fn parse(text: Str, log: Timeline) -> Duty {

@@ -16,9 +16,9 @@ test "a row plans runs or hours, and its name is matched as in the log" {
 
 test "a factor is what's planned over what was recorded, or else the record's pace" {
   recorded = Usage { runs: 2, duration: 4 * hour }
-  expect factor(:runs(0.1), recorded, 10 * hour) == 0.05
-  expect factor(:hours(1000.0), recorded, 10 * hour) == 250.0
-  expect factor(none, recorded, 10 * hour) == 876.0
+  expect factor_for(:runs(0.1), recorded, 10 * hour) == 0.05
+  expect factor_for(:hours(1000.0), recorded, 10 * hour) == 250.0
+  expect factor_for(none, recorded, 10 * hour) == 876.0
 }
 
 test "a row has to fill in just one amount" {

@@ -6,29 +6,29 @@ import ./timeline { Timeline }
 import ./wording { rounded }
 import ./year { Row, Source, Year }
 
-pub fn text(assessed: Assessment, planned: Year) -> Text {
-  sentences = "{verdict(planned)}\n{wording.assumptions(assessed)}\n"
-  "{sentences}\n{costs_table(planned, assessed.timeline)}\n{year_table(planned, assessed.timeline)}"
+pub fn text(assessed: Assessment, year: Year) -> Text {
+  sentences = "{verdict(year)}\n{wording.assumptions(assessed)}\n"
+  "{sentences}\n{costs_table(year, assessed.timeline)}\n{year_table(year, assessed.timeline)}"
 }
 
-pub fn verdict(planned: Year) -> Text {
-  (least, most) = (planned.damage.least, planned.damage.most)
+pub fn verdict(year: Year) -> Text {
+  (least, most) = (year.damage.least, year.damage.most)
   if most == 0.0 { return "A planned year uses none of the fatigue life." }
 
   used = wording.between("{rounded(least * 100.0)}%", "{rounded(most * 100.0)}%")
-  shortest = rounded(planned.shortest_life())
+  shortest = rounded(year.shortest_life())
   lasts = if least == 0.0 {
     "{shortest} years or more"
   } else {
-    "{wording.between(shortest, rounded(planned.longest_life()))} years"
+    "{wording.between(shortest, rounded(year.longest_life()))} years"
   }
 
   "A planned year uses {used} of the fatigue life, which would last {lasts}."
 }
 
-fn costs_table(planned: Year, log: Timeline) -> Text {
+fn costs_table(year: Year, log: Timeline) -> Text {
   var own_damage = List.filled(log.names.size, 0.0)
-  for row in planned.rows {
+  for row in year.rows {
     if row.source is :own(maneuver) { own_damage[maneuver] = row.recorded }
   }
 
@@ -41,7 +41,7 @@ fn costs_table(planned: Year, log: Timeline) -> Text {
       rounded(hours),
       rounded(damage / F64(usage.runs)),
       rounded(damage / hours),
-      rounded(planned.factors[maneuver]),
+      rounded(year.factors[maneuver]),
       wording.name_list(log, [maneuver]),
     ])
   }
@@ -49,9 +49,9 @@ fn costs_table(planned: Year, log: Timeline) -> Text {
   unicode.format_table(cells, [:right, :right, :right, :right, :right])
 }
 
-fn year_table(planned: Year, log: Timeline) -> Text {
+fn year_table(year: Year, log: Timeline) -> Text {
   var cells: List<List<Text>> = [["Least", "Most", "Damage in a year"]]
-  for row in ranked(planned, log) {
+  for row in ranked(year, log) {
     cells.push([rounded(row.damage.least), rounded(row.damage.most), label(row.source, log)])
   }
 
@@ -60,10 +60,10 @@ fn year_table(planned: Year, log: Timeline) -> Text {
 
 // The rows that may do damage, with the largest most first. Equal damage can be reached by sums
 // that round differently, so the last digits don't decide a tie.
-pub fn ranked(planned: Year, log: Timeline) -> List<Row> {
-  claim is_permutation(result, planned.rows.filter(row => row.damage.most > 0.0))
+pub fn ranked(year: Year, log: Timeline) -> List<Row> {
+  claim is_permutation(result, year.rows.filter(row => row.damage.most > 0.0))
 
-  var rows = planned.rows.filter(row => row.damage.most > 0.0)
+  var rows = year.rows.filter(row => row.damage.most > 0.0)
   rows.sort_by(row => (-to_ten_digits(row.damage.most), label(row.source, log)))
   rows
 }

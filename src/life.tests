@@ -1,8 +1,8 @@
-import ./extremes { Range }
+import ./extremes { Bounds }
 import ./fixtures { assess_plain, year_of }
 
 fn verdict_on(least: F64, most: F64) -> Text {
-  verdict(Year { factors: [], rows: [], damage: Range { least, most } })
+  verdict(Year { factors: [], rows: [], damage: Bounds { least, most } })
 }
 
 test "the first sentence gives a range, or one end if both read the same" {

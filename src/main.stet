@@ -99,13 +99,15 @@ fn assess_inputs(options: Options) -> Assessment {
 
 // Returns none if the output has no year in it.
 fn plan_year(options: Options, assessed: Assessment) -> Year? {
-  planned = match options.duty {
+  planned_duty = match options.duty {
     some(file) => load(file, text => duty.parse(text, assessed.timeline))
     none if options.format == :life => Duty {}
     none => return none
   }
 
-  year.of(assessed, planned) catch _ { fail Failure { exit_code: 1, message: too_much_damage } }
+  year.of(assessed, planned_duty) catch _ {
+    fail Failure { exit_code: 1, message: too_much_damage }
+  }
 }
 
 fn protect_inputs(options: Options) {
@@ -126,14 +128,14 @@ fn protect_inputs(options: Options) {
 fn run(options: Options) {
   protect_inputs(options)
   assessed = assess_inputs(options)
-  planned = plan_year(options, assessed)
+  planned_year = plan_year(options, assessed)
   for warning in wording.warnings(assessed) { io.print_error("rainflow: warning: {warning}") }
 
   io.save_or_print(options.out?.path(), add => match options.format {
-    :chart => add(chart.draw(assessed, options.worst, planned))
+    :chart => add(chart.draw(assessed, options.worst, planned_year))
     :summary => add(summary.text(assessed))
     :cycles => listing.write(assessed, add)
-    :life => add(life.text(assessed, planned else panic("a year was planned")))
+    :life => add(life.text(assessed, planned_year else panic("a year was planned")))
   }) catch e {
     fail unwritable(e)
   }

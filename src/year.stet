@@ -1,9 +1,13 @@
 // The damage that a year of a planned duty would do, scaled up from the record's.
+//
+// A maneuver's factor is how many times the year does what the record has of it. A cycle's repeats
+// are how many times the year counts that cycle. Those are bounds, since a shared cycle goes by
+// several maneuvers: from the smallest of their factors to the largest.
 part proofs/year
 
 import ./assessment { Assessment, Cycle }
-import ./duty { Duty }
-import ./extremes { Extremes, Range }
+import ./duty { Duty, factor_for, is_at_least, more_has_larger_factor }
+import ./extremes { Extremes, Bounds }
 import ./tally
 import ./timeline { Maneuver, Timeline }
 
@@ -11,11 +15,11 @@ import ./timeline { Maneuver, Timeline }
 pub type Source = own(Maneuver) | shared(peak: Maneuver, valley: Maneuver)
 
 // The cycles of one source. `recorded` is their damage in the record, and `damage` is in a year.
-pub data Row { source: Source, recorded: F64, damage: Range }
+pub data Row { source: Source, recorded: F64, damage: Bounds }
 
 // There's a factor for each maneuver. The rows are in the same order whatever the duty, so that
 // their sum can't be rounded down by planning more.
-pub data Year { factors: List<F64>, rows: List<Row>, damage: Range }
+pub data Year { factors: List<F64>, rows: List<Row>, damage: Bounds }
 
 // In years. With no damage, it's infinite.
 pub fn Year.shortest_life(self) -> F64 { 1.0 / @damage.most }
@@ -23,11 +27,11 @@ pub fn Year.longest_life(self) -> F64 { 1.0 / @damage.least }
 
 pub type Overflow {}
 
-pub fn of(assessed: Assessment, planned: Duty) -> Year {
+pub fn of(assessed: Assessment, duty: Duty) -> Year {
   spec cycles = assessed.cycles
   spec log = assessed.timeline
   spec length = assessed.record.end() - assessed.record.start()
-  spec times = factors_by_cycle(cycles, log, planned, factors_of(assessed, planned))
+  spec repeats = repeats_of_each_cycle(cycles, log, duty, maneuver_factors(assessed, duty))
 
   // Each cycle is in just one row, and a row holds its own cycles' damage and no other.
   claim if succeeds {
@@ -45,21 +49,21 @@ pub fn of(assessed: Assessment, planned: Duty) -> Year {
   // A maneuver's factor comes from its own plan, and from its own runs in the record.
   claim if succeeds {
     result.factors.size == log.names.size and every maneuver, factor in result.factors {
-      identical(factor, duty.factor(planned.plans.get(maneuver), log.usage(maneuver), length))
+      identical(factor, factor_for(duty.plans.get(maneuver), log.usage(maneuver), length))
     }
   }
 
   // A cycle counts by the smallest of its factors at least, and by the largest at most.
   claim if succeeds {
     every at, cycle in cycles {
-      are_its_factors(times[at], cycle, log, planned, result.factors)
+      are_its_repeats(repeats[at], cycle, log, duty, result.factors)
     }
   }
 
   // A row adds up its own cycles' least and most.
   claim if succeeds {
     every row in result.rows {
-      identical(row.damage, added_up(members_of(row.source, cycles, log), cycles, times))
+      identical(row.damage, added_up(members_of(row.source, cycles, log), cycles, repeats))
     }
   }
 
@@ -68,31 +72,31 @@ pub fn of(assessed: Assessment, planned: Duty) -> Year {
       and identical(result.damage.most, result.rows.sum(row => row.damage.most))
   }
 
-  factors = factors_of(assessed, planned)
-  by_cycle = factors_by_cycle(assessed.cycles, assessed.timeline, planned, factors)
-  rows = rows_of(assessed.cycles, assessed.timeline, by_cycle)
-  damage = total(rows)
+  factors = maneuver_factors(assessed, duty)
+  repeats = repeats_of_each_cycle(assessed.cycles, assessed.timeline, duty, factors)
+  rows = rows_of(assessed.cycles, assessed.timeline, repeats)
+  damage = total_damage(rows)
   if not damage.most.is_finite() { fail Overflow {} }
   Year { factors, rows, damage }
 }
 
-pub fn total(rows: [Row]) -> Range {
-  Range { least: rows.sum(row => row.damage.least), most: rows.sum(row => row.damage.most) }
+pub fn total_damage(rows: [Row]) -> Bounds {
+  Bounds { least: rows.sum(row => row.damage.least), most: rows.sum(row => row.damage.most) }
 }
 
-fn factors_of(assessed: Assessment, planned: Duty) -> List<F64> {
+fn maneuver_factors(assessed: Assessment, duty: Duty) -> List<F64> {
   claim every factor in result { factor >= 0.0 }
 
   length = assessed.record.length()
   List.filled_by(
     assessed.timeline.names.size,
-    maneuver => duty.factor(planned.plans.get(maneuver), assessed.timeline.usage(maneuver), length),
+    maneuver => factor_for(duty.plans.get(maneuver), assessed.timeline.usage(maneuver), length),
   )
 }
 
-// `times` has each cycle's factors.
-fn rows_of(cycles: [Cycle], log: Timeline, times: [Range]) -> List<Row> {
-  proved require times.size == cycles.size
+// `repeats` has an item for each cycle.
+fn rows_of(cycles: [Cycle], log: Timeline, repeats: [Bounds]) -> List<Row> {
+  proved require repeats.size == cycles.size
   claim every cycle in cycles {
     result.count(row => row.source == source_of(cycle, log)) == 1
   }
@@ -102,7 +106,7 @@ fn rows_of(cycles: [Cycle], log: Timeline, times: [Range]) -> List<Row> {
   }
 
   claim every row in result {
-    identical(row.damage, added_up(members_of(row.source, cycles, log), cycles, times))
+    identical(row.damage, added_up(members_of(row.source, cycles, log), cycles, repeats))
   }
 
   // The rows' order doesn't depend on the factors.
@@ -111,7 +115,7 @@ fn rows_of(cycles: [Cycle], log: Timeline, times: [Range]) -> List<Row> {
   groups_by_source(cycles, log).map(group => Row {
     source: group.key,
     recorded: group.total.damage,
-    damage: scaled(group.members, cycles, times),
+    damage: scaled(group.members, cycles, repeats),
   })
 }
 
@@ -138,49 +142,54 @@ fn source_of(cycle: Cycle, log: Timeline) -> Source {
   :shared(peak, valley)
 }
 
-// The smallest and the largest of the factors that each cycle goes by.
-fn factors_by_cycle(cycles: [Cycle], log: Timeline, planned: Duty, factors: [F64]) -> List<Range> {
+fn repeats_of_each_cycle(
+  cycles: [Cycle],
+  log: Timeline,
+  duty: Duty,
+  factors: [F64],
+) -> List<Bounds> {
   proved require factors.size == log.names.size and every factor in factors { factor >= 0.0 }
   claim result.size == cycles.size
-  claim every at, cycle in cycles { are_its_factors(result[at], cycle, log, planned, factors) }
+  claim every at, cycle in cycles { are_its_repeats(result[at], cycle, log, duty, factors) }
 
-  planned_runs = extremes.of(log.runs.map(run => factor_if_by_runs(run.maneuver, planned, factors)))
-  cycles.map(cycle => factor_range(cycle, log, planned, factors, planned_runs))
+  run_factors = extremes.of(log.runs.map(run => factor_if_by_runs(run.maneuver, duty, factors)))
+  cycles.map(cycle => repeats_of(cycle, log, duty, factors, run_factors))
 }
 
-fn factor_range(
+// `run_factors` has an item for each run in the log, which is empty unless it's planned by runs.
+fn repeats_of(
   cycle: Cycle,
   log: Timeline,
-  planned: Duty,
+  duty: Duty,
   factors: [F64],
-  planned_runs: Extremes,
-) -> Range {
+  run_factors: Extremes,
+) -> Bounds {
   proved require factors.size == log.names.size and every factor in factors { factor >= 0.0 }
-  proved require planned_runs.items.size == log.runs.size and every at, run in log.runs {
-    identical(planned_runs.items[at], factor_if_by_runs(run.maneuver, planned, factors))
+  proved require run_factors.items.size == log.runs.size and every at, run in log.runs {
+    identical(run_factors.items[at], factor_if_by_runs(run.maneuver, duty, factors))
   }
 
-  claim are_its_factors(result, cycle, log, planned, factors)
+  claim are_its_repeats(result, cycle, log, duty, factors)
 
   match source_of(cycle, log) {
     :own(maneuver) => extremes.only(factors[maneuver])
     :shared(peak, valley) => {
       (first, last) = log.runs_between(cycle.start, cycle.end)
       makers = extremes.only(factors[peak]).join(extremes.only(factors[valley]))
-      between = planned_runs.between(first, last)
+      between = run_factors.between(first, last)
       prove every at in first..last {
-        identical(planned_runs.items[at], extremes.empty)
-          or goes_by(cycle, log.runs[at].maneuver, log, planned)
+        identical(run_factors.items[at], extremes.empty)
+          or goes_by(cycle, log.runs[at].maneuver, log, duty)
       }
 
-      prove goes_by(cycle, peak, log, planned) and goes_by(cycle, valley, log, planned)
+      prove goes_by(cycle, peak, log, duty) and goes_by(cycle, valley, log, duty)
       makers.join(between)
     }
   }
 }
 
-fn factor_if_by_runs(maneuver: Maneuver, planned: Duty, factors: [F64]) -> Range {
-  if planned.plans.get(maneuver) is some(:runs(_)) {
+fn factor_if_by_runs(maneuver: Maneuver, duty: Duty, factors: [F64]) -> Bounds {
+  if duty.plans.get(maneuver) is some(:runs(_)) {
     extremes.only(factors[maneuver])
   } else {
     extremes.empty
@@ -188,85 +197,85 @@ fn factor_if_by_runs(maneuver: Maneuver, planned: Duty, factors: [F64]) -> Range
 }
 
 // A record can't settle what drove a shared cycle, so any planned run in its swing out may have.
-spec fn goes_by(cycle: Cycle, maneuver: Int, log: Timeline, planned: Duty) -> Bool {
+spec fn goes_by(cycle: Cycle, maneuver: Int, log: Timeline, duty: Duty) -> Bool {
   match source_of(cycle, log) {
     :own(own) => maneuver == own
     :shared(peak, valley) => maneuver == peak or maneuver == valley or any run in log.runs {
       run.maneuver == maneuver
-        and planned.plans.get(run.maneuver) is some(:runs(_))
+        and duty.plans.get(run.maneuver) is some(:runs(_))
         and run.start < cycle.end
         and cycle.start < run.end
     }
   }
 }
 
-// Whether `range` is from the smallest of the factors that the cycle goes by to the largest.
-spec fn are_its_factors(
-  range: Range,
+// Whether `bounds` run from the smallest of the factors that the cycle goes by to the largest.
+spec fn are_its_repeats(
+  bounds: Bounds,
   cycle: Cycle,
   log: Timeline,
-  planned: Duty,
+  duty: Duty,
   factors: [F64],
 ) -> Bool {
   (every maneuver, factor in factors {
-    if goes_by(cycle, maneuver, log, planned) { range.least <= factor <= range.most }
+    if goes_by(cycle, maneuver, log, duty) { bounds.least <= factor <= bounds.most }
   })
     and (any maneuver, factor in factors {
-      goes_by(cycle, maneuver, log, planned) and identical(range.least, factor)
+      goes_by(cycle, maneuver, log, duty) and identical(bounds.least, factor)
     })
     and (any maneuver, factor in factors {
-      goes_by(cycle, maneuver, log, planned) and identical(range.most, factor)
+      goes_by(cycle, maneuver, log, duty) and identical(bounds.most, factor)
     })
 }
 
-fn scaled(members: [Size], cycles: [Cycle], times: [Range]) -> Range {
-  proved require times.size == cycles.size and every at in members { at < cycles.size }
-  claim identical(result, added_up(members, cycles, times))
+fn scaled(members: [Size], cycles: [Cycle], repeats: [Bounds]) -> Bounds {
+  proved require repeats.size == cycles.size and every at in members { at < cycles.size }
+  claim identical(result, added_up(members, cycles, repeats))
 
-  Range {
-    least: members.sum(at => cycles[at].damage * times[at].least),
-    most: members.sum(at => cycles[at].damage * times[at].most),
+  Bounds {
+    least: members.sum(at => cycles[at].damage * repeats[at].least),
+    most: members.sum(at => cycles[at].damage * repeats[at].most),
   }
 }
 
-spec fn added_up(members: [Int], cycles: [Cycle], times: [Range]) -> Range {
-  Range {
-    least: members.sum(at => cycles[at].damage * times[at].least),
-    most: members.sum(at => cycles[at].damage * times[at].most),
+spec fn added_up(members: [Int], cycles: [Cycle], repeats: [Bounds]) -> Bounds {
+  Bounds {
+    least: members.sum(at => cycles[at].damage * repeats[at].least),
+    most: members.sum(at => cycles[at].damage * repeats[at].most),
   }
 }
 
 // If every factor is N, both ends are the sum of N times each cycle's damage, taken row by row.
-pub proof fn equal_factors_scale_the_record(assessed: Assessment, planned: Duty, times: F64) {
+pub proof fn equal_factors_scale_the_record(assessed: Assessment, duty: Duty, common_factor: F64) {
   spec cycles = assessed.cycles
   spec log = assessed.timeline
 
-  require times >= 0.0
+  require common_factor >= 0.0
 
-  claim if of(assessed, planned) returns scaled_up
-      and (every factor in scaled_up.factors { identical(factor, times) }) {
+  claim if of(assessed, duty) returns scaled_up
+      and (every factor in scaled_up.factors { identical(factor, common_factor) }) {
     identical(
       scaled_up.damage.least,
-      scaled_up.rows.sum(row => times_over(row.source, cycles, log, times)),
+      scaled_up.rows.sum(row => scaled_by(row.source, cycles, log, common_factor)),
     ) and identical(scaled_up.damage.most, scaled_up.damage.least)
   }
 
-  if of(assessed, planned) returns scaled_up
-      and (every factor in scaled_up.factors { identical(factor, times) }) {
-    spec by_cycle = factors_by_cycle(cycles, log, planned, factors_of(assessed, planned))
-    scaled_alike(scaled_up.rows, cycles, log, by_cycle, times)
+  if of(assessed, duty) returns scaled_up
+      and (every factor in scaled_up.factors { identical(factor, common_factor) }) {
+    spec repeats = repeats_of_each_cycle(cycles, log, duty, maneuver_factors(assessed, duty))
+    scaled_alike(scaled_up.rows, cycles, log, repeats, common_factor)
   }
 }
 
-spec fn times_over(source: Source, cycles: [Cycle], log: Timeline, times: F64) -> F64 {
-  members_of(source, cycles, log).sum(at => cycles[at].damage * times)
+spec fn scaled_by(source: Source, cycles: [Cycle], log: Timeline, common_factor: F64) -> F64 {
+  members_of(source, cycles, log).sum(at => cycles[at].damage * common_factor)
 }
 
 // Planning more runs or hours, of any maneuvers, never lengthens the life at either end.
 pub proof fn planning_more_never_lengthens_life(assessed: Assessment, less: Duty, more: Duty) {
   require every cycle in assessed.cycles { not (cycle.damage < 0.0) }
   require every maneuver in 0..assessed.timeline.names.size {
-    duty.is_at_least(more.plans.get(maneuver), less.plans.get(maneuver))
+    is_at_least(more.plans.get(maneuver), less.plans.get(maneuver))
   }
 
   claim if of(assessed, less) returns before and of(assessed, more) returns after {
@@ -278,7 +287,7 @@ pub proof fn planning_more_never_lengthens_life(assessed: Assessment, less: Duty
 
   if of(assessed, less) returns before and of(assessed, more) returns after {
     prove every at in 0..before.factors.size { 0.0 <= before.factors[at] <= after.factors[at] } by {
-      duty.more_has_larger_factor(
+      more_has_larger_factor(
         less.plans.get(at),
         more.plans.get(at),
         assessed.timeline.usage(at),
@@ -288,8 +297,8 @@ pub proof fn planning_more_never_lengthens_life(assessed: Assessment, less: Duty
 
     spec cycles = assessed.cycles
     spec log = assessed.timeline
-    spec low = factors_by_cycle(cycles, log, less, factors_of(assessed, less))
-    spec high = factors_by_cycle(cycles, log, more, factors_of(assessed, more))
+    spec low = repeats_of_each_cycle(cycles, log, less, maneuver_factors(assessed, less))
+    spec high = repeats_of_each_cycle(cycles, log, more, maneuver_factors(assessed, more))
     prove every at in 0..cycles.size { is_no_smaller(high[at], low[at]) } by {
       factors_grow(cycles[at], log, less, more, before.factors, after.factors, low[at], high[at])
     }
@@ -300,9 +309,10 @@ pub proof fn planning_more_never_lengthens_life(assessed: Assessment, less: Duty
       row_grows(members_of(before.rows[at].source, cycles, log), cycles, low, high)
     }
 
-    // At each end, a larger total gives a shorter life.
     total_grows(before.rows, after.rows)
+
+    // The longest life is one over the least damage, and the shortest is one over the most.
     life_shrinks(before.damage.least, after.damage.least)
-    life_shrinks(before.damage.most, after.damage.most)  // This is the shortest life.
+    life_shrinks(before.damage.most, after.damage.most)
   }
 }

@@ -3,10 +3,10 @@ import ./fixtures { assess_busy, assess_plain, assess_with, cubic_method, is_clo
 import ./method { Method }
 
 test "a cycle that isn't shared goes by its own maneuver, whichever made its first point" {
-  planned = year_of(assess_plain([0, 0, 100], "0,1,Idle\n1,2,Start\n"), "Idle,7,\nStart,300,\n")
-  expect planned.rows.map(row => row.source) == [Source.own(1)]
-  expect is_close(planned.damage.least, 300.0 * 0.5e-6)
-  expect planned.damage.most == planned.damage.least
+  year = year_of(assess_plain([0, 0, 100], "0,1,Idle\n1,2,Start\n"), "Idle,7,\nStart,300,\n")
+  expect year.rows.map(row => row.source) == [Source.own(1)]
+  expect is_close(year.damage.least, 300.0 * 0.5e-6)
+  expect year.damage.most == year.damage.least
 }
 
 test "a shared cycle goes by its peak, its valley and what's planned by runs between them" {
@@ -19,10 +19,10 @@ test "a shared cycle goes by its peak, its valley and what's planned by runs bet
     ("", 2.0, 40.0),
   )
   assessed = assess_plain([0, 0, 10, 20, 100], "0,1,Idle\n1,3,Start\n3,4,Load\n")
-  planned = year_of(assessed, "Idle,40,\nLoad,2,\n{start_row}\n")
-  expect planned.rows.map(row => row.source) == [Source.shared(2, 0)]
-  expect is_close(planned.damage.least, least * 0.5e-6)
-  expect is_close(planned.damage.most, most * 0.5e-6)
+  year = year_of(assessed, "Idle,40,\nLoad,2,\n{start_row}\n")
+  expect year.rows.map(row => row.source) == [Source.shared(2, 0)]
+  expect is_close(year.damage.least, least * 0.5e-6)
+  expect is_close(year.damage.most, most * 0.5e-6)
 }
 
 test "damage that's too large for a year is refused" {
@@ -83,14 +83,14 @@ test "a year matches a plain model" (steps: List<(Level, Name)>, amounts: [Plann
   var rows = "", factors = List.filled(4, 8760.0 * 3600.0 / F64(running.size))
   var unbroken = copy running
   unbroken.dedup()
-  for name, planned in amounts {
+  for name, amount in amounts {
     if not running.has(name) { continue }
     if name < by_runs {
-      rows.add("M{name},{planned},\n")
-      factors[name] = F64(planned) / F64(unbroken.count(other => other == name))
+      rows.add("M{name},{amount},\n")
+      factors[name] = F64(amount) / F64(unbroken.count(other => other == name))
     } else {
-      rows.add("M{name},,{planned}\n")
-      factors[name] = F64(planned) * 3600.0 / F64(running.count(other => other == name))
+      rows.add("M{name},,{amount}\n")
+      factors[name] = F64(amount) * 3600.0 / F64(running.count(other => other == name))
     }
   }
 

@@ -4,7 +4,7 @@ import ./life
 import ./svg { Box, Panel }
 import ./timeline { Timeline }
 import ./wording { rounded }
-import ./year { Row, Source, Year }
+import ./year { Row, Source, Year, total_damage }
 
 const most_bars = 12
 
@@ -29,9 +29,9 @@ const bar_left = most_right + 16.0
 const least_color = svg.hex(0x52606d)
 const most_color = svg.hex(0xb8c2cc)
 
-pub fn panel(planned: Year, log: Timeline, width: F64) -> Panel {
-  bars = bars_of(life.ranked(planned, log))
-  longest = bars.map(rows => year.total(rows).most).max() else 0.0
+pub fn panel(year: Year, log: Timeline, width: F64) -> Panel {
+  bars = bars_of(life.ranked(year, log))
+  longest = bars.map(rows => total_damage(rows).most).max() else 0.0
   var shapes: List<Html> = [
     svg.text(0.0, 14.0, "Damage in a planned year", :heading),
     svg.text(
@@ -60,7 +60,7 @@ fn bar(rows: [Row], log: Timeline, longest: F64, width: F64) -> Panel {
     ("{rows.size} others", "{rows.size} others")
   }
 
-  damage = year.total(rows)
+  damage = total_damage(rows)
   var shapes: List<Html> = [
     svg.text(0.0, 14.5, label, :label),
     svg.text(least_right, 14.5, rounded(damage.least), :label, :end),

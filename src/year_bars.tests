@@ -1,4 +1,4 @@
-import ./extremes { Range }
+import ./extremes { Bounds }
 import ./fixtures { assess_plain, year_of }
 
 // What's written on the panel below its headings.
@@ -34,11 +34,11 @@ test "past 12 bars, the last holds all the smallest" {
   rows = List.filled_by(count, at => Row {
     source: :own(at),
     recorded: 1.0,
-    damage: Range { least: F64(at + 1), most: F64(10 * (at + 1)) },
+    damage: Bounds { least: F64(at + 1), most: F64(10 * (at + 1)) },
   })
 
-  planned = Year { factors: [], rows, damage: year.total(rows) }
-  words = words_of(Html.join(panel(planned, log, 1200.0).shapes).text())
+  year = Year { factors: [], rows, damage: total_damage(rows) }
+  words = words_of(Html.join(panel(year, log, 1200.0).shapes).text())
   expect words.size == 3 * 12 and words[33..].join(" ") == last
   for at in 0..11 { expect words[3 * at] == "M{count - at}" }
 }

@@ -1,50 +1,61 @@
 // Why equal factors scale every row alike, and why larger ones can't round a year's damage down.
 part of year
 
-proof fn scaled_alike(rows: [Row], cycles: [Cycle], log: Timeline, by_cycle: [Range], times: F64) {
-  require every range in by_cycle {
-    identical(range.least, times) and identical(range.most, times)
+proof fn scaled_alike(
+  rows: [Row],
+  cycles: [Cycle],
+  log: Timeline,
+  repeats: [Bounds],
+  common_factor: F64,
+) {
+  require every bounds in repeats {
+    identical(bounds.least, common_factor) and identical(bounds.most, common_factor)
   }
 
-  require by_cycle.size == cycles.size
+  require repeats.size == cycles.size
   require every row in rows {
-    identical(row.damage, added_up(members_of(row.source, cycles, log), cycles, by_cycle))
+    identical(row.damage, added_up(members_of(row.source, cycles, log), cycles, repeats))
   }
 
   claim identical(
     rows.sum(row => row.damage.least),
-    rows.sum(row => times_over(row.source, cycles, log, times)),
+    rows.sum(row => scaled_by(row.source, cycles, log, common_factor)),
   )
   claim identical(rows.sum(row => row.damage.most), rows.sum(row => row.damage.least))
 
   if rows.size > 0 {
-    scaled_alike(rows[..rows.size - 1], cycles, log, by_cycle, times)
+    scaled_alike(rows[..rows.size - 1], cycles, log, repeats, common_factor)
     members_scaled_alike(
       members_of(rows[rows.size - 1].source, cycles, log),
       cycles,
-      by_cycle,
-      times,
+      repeats,
+      common_factor,
     )
   }
 }
 
-proof fn members_scaled_alike(members: [Int], cycles: [Cycle], by_cycle: [Range], times: F64) {
-  spec alike = members.sum(at => cycles[at].damage * times)
+proof fn members_scaled_alike(
+  members: [Int],
+  cycles: [Cycle],
+  repeats: [Bounds],
+  common_factor: F64,
+) {
+  spec alike = members.sum(at => cycles[at].damage * common_factor)
 
-  require by_cycle.size == cycles.size and every at in members { 0 <= at < cycles.size }
-  require every range in by_cycle {
-    identical(range.least, times) and identical(range.most, times)
+  require repeats.size == cycles.size and every at in members { 0 <= at < cycles.size }
+  require every bounds in repeats {
+    identical(bounds.least, common_factor) and identical(bounds.most, common_factor)
   }
 
-  claim identical(members.sum(at => cycles[at].damage * by_cycle[at].least), alike)
-  claim identical(members.sum(at => cycles[at].damage * by_cycle[at].most), alike)
+  claim identical(members.sum(at => cycles[at].damage * repeats[at].least), alike)
+  claim identical(members.sum(at => cycles[at].damage * repeats[at].most), alike)
 
   if members.size > 0 {
-    members_scaled_alike(members[..members.size - 1], cycles, by_cycle, times)
+    members_scaled_alike(members[..members.size - 1], cycles, repeats, common_factor)
   }
 }
 
-spec fn is_no_less(after: Range, before: Range) -> Bool {
+spec fn is_no_less(after: Bounds, before: Bounds) -> Bool {
   not (after.least < 0.0)
     and not (after.most < 0.0)
     and not (before.least < 0.0)
@@ -68,7 +79,7 @@ proof fn sum_grows(a: F64, b: F64, more_a: F64, more_b: F64) {
   if not [a, b, more_a, more_b].any(term => term.is_nan()) { prove a + b <= more_a + b }
 }
 
-spec fn is_no_smaller(high: Range, low: Range) -> Bool {
+spec fn is_no_smaller(high: Bounds, low: Bounds) -> Bool {
   0.0 <= low.least <= high.least and 0.0 <= low.most <= high.most
 }
 
@@ -80,17 +91,17 @@ proof fn factors_grow(
   more: Duty,
   before: [F64],
   after: [F64],
-  low: Range,
-  high: Range,
+  low: Bounds,
+  high: Bounds,
 ) {
   require every maneuver in 0..log.names.size {
-    duty.is_at_least(more.plans.get(maneuver), less.plans.get(maneuver))
+    is_at_least(more.plans.get(maneuver), less.plans.get(maneuver))
   }
 
   require before.size == after.size
     and every at in 0..before.size { 0.0 <= before[at] <= after[at] }
-  require are_its_factors(low, cycle, log, less, before)
-    and are_its_factors(high, cycle, log, more, after)
+  require are_its_repeats(low, cycle, log, less, before)
+    and are_its_repeats(high, cycle, log, more, after)
 
   claim is_no_smaller(high, low)
 
@@ -99,7 +110,7 @@ proof fn factors_grow(
   }
 }
 
-proof fn row_grows(members: [Int], cycles: [Cycle], low: [Range], high: [Range]) {
+proof fn row_grows(members: [Int], cycles: [Cycle], low: [Bounds], high: [Bounds]) {
   require low.size == cycles.size and high.size == cycles.size
   require every at in members { 0 <= at < cycles.size }
   require every at, cycle in cycles {
