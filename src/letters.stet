@@ -1,12 +1,28 @@
-// How wide text can be, in ems. It's an estimate, since the viewer chooses the font.
+// How wide text can be. The chart asks through `svg.Lettering.width_of`.
 import unicode
 
+// Room that goes with some words. Wide letters may squeeze it, but not below `least`.
+pub data Padding { usual: F64 = 0.0, least: F64 = 0.0 }
+
+// Neither estimate is safe alone, so this takes the larger. Counting characters leaves ordinary
+// text some slack, in case the viewer's font is wider than Arial, but is too little for wide
+// letters. Looking each letter up covers those, but leaves almost no slack.
+pub fn width(words: Str, size: F64, padding: Padding) -> F64 {
+  max(size * ems_by_count(words) + padding.usual, size * ems_by_letter(words) + padding.least)
+}
+
+// What that many characters and capitals take in ordinary English.
+fn ems_by_count(words: Str) -> F64 {
+  capitals = words.bytes.count(byte => byte is 'A'..='Z')
+  0.52 * F64(unicode.display_width(words)) + 0.2 * F64(capitals)
+}
+
 // An accent takes no room, so a letter that has one goes by the plain letter.
-pub fn widest(words: Str) -> F64 {
+fn ems_by_letter(words: Str) -> F64 {
   unicode.nfd(words).char_list().sum(c => known_widths.get(c) else unlisted_width(c))
 }
 
-// The common Latin, Greek and Cyrillic characters, by their widths in Arial, rounded up.
+// The common Latin, Greek and Cyrillic characters, by their widths in Arial, in ems, rounded up.
 const by_width: List<(F64, Str)> = [
   (0.28, " !',./:;I[\\]fijlt|‘’ıłΙιІіј"),
   (0.39, "\"()*-`r\{}“”„г"),

@@ -2,7 +2,7 @@
 import colors { Color }
 import markup
 import unicode
-import ./letters
+import ./letters { Padding }
 import ./timeline { Maneuver, Timeline }
 
 pub data Box { x: F64, y: F64, width: F64, height: F64 }
@@ -70,15 +70,10 @@ pub fn text(
     """
 }
 
-// The room that the words need. It's an estimate, since the viewer chooses the font.
-pub fn Lettering.width_of(self, words: Str) -> F64 {
-  max(@usual_width_of(words), @size * letters.widest(words))
-}
-
-// What that many characters take in ordinary English. Wider letters need more.
-pub fn Lettering.usual_width_of(self, words: Str) -> F64 {
-  capitals = words.bytes.count(byte => byte is 'A'..='Z')
-  @size * (0.52 * F64(unicode.display_width(words)) + 0.2 * F64(capitals))
+// The room that the words need, with any padding. It's an estimate, since the viewer chooses the
+// font.
+pub fn Lettering.width_of(self, words: Str, padding: Padding = Padding {}) -> F64 {
+  letters.width(words, @size, padding)
 }
 
 // Cuts the words short if they're wider than `width`.

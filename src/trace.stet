@@ -3,6 +3,7 @@ import markup
 import ./assessment { Assessment, Cycle }
 import ./axis
 import ./clock { Clock }
+import ./letters { Padding }
 import ./plot { Plot }
 import ./svg { Box, Panel }
 import ./wording
@@ -51,14 +52,19 @@ fn time_axis(whole: Plot, on: Clock, top: F64) -> List<Html> {
   shapes
 }
 
+// An entry in the key is a color, then a name, and then a gap. A name with wide letters can use up
+// some of that gap, but not all.
+const name_indent = 17.0
+const usual_gap = 15.0
+const least_gap = 8.0
+const key_padding = Padding { usual: name_indent + usual_gap, least: name_indent + least_gap }
+
 fn legend(assessed: Assessment, width: F64) -> Panel {
   lettering = svg.Lettering.label
   var shapes = List<Html>(), x = 0.0, y = 0.0
   for maneuver, name in assessed.timeline.names {
     label = lettering.fitted(name, 300.0)
-
-    // A name with wide letters can use up some of the gap after it, but not all.
-    room = max(lettering.usual_width_of(label) + 32.0, lettering.width_of(label) + 25.0)
+    room = lettering.width_of(label, key_padding)
     if x + room > width {
       x = 0.0
       y += 20.0
@@ -66,7 +72,7 @@ fn legend(assessed: Assessment, width: F64) -> Panel {
 
     color = svg.maneuver_color(assessed.timeline, maneuver)
     shapes.push(svg.rect(Box { x, y, width: 12.0, height: 12.0 }, color))
-    shapes.push(svg.text(x + 17.0, y + 10.0, label, :label))
+    shapes.push(svg.text(x + name_indent, y + 10.0, label, :label))
     x += room
   }
 
