@@ -1,6 +1,7 @@
 import ./fixtures { assess_busy, assess_plain, assess_with, cubic_method, year_of }
 import ./method { Method }
 import ./record
+import ./svg_reader { number_in }
 import ./timeline
 
 type Microstrain = Int where -1_000_000 <= it <= 1_000_000
@@ -139,11 +140,6 @@ const measured: List<(Str, F64)> = [
 // Any other character is taken to be as wide as those of the chart's own words are on average.
 fn true_width(words: Str, size: F64) -> F64 {
   size * words.char_list().sum(c => measured.first_where(known => known.0 == "{c}")?.1 else 0.46)
-}
-
-fn number_in(shape: Str, attribute: Str) -> F64 {
-  (_, some(rest)) = shape.cut_text(" {attribute}=\"") else panic("the shape has that attribute")
-  rest.cut('"').0.to_float() else panic("it's a number")
 }
 
 // The place on the page of each piece of text, each dot and each rectangle but the paper, with the

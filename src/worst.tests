@@ -1,4 +1,6 @@
+import colors { Color }
 import ./fixtures { assess_busy, assess_plain, assess_text, cubic_method }
+import ./svg_reader { number_in, polylines }
 
 test "the worst cycles are picked by damage, where a half cycle counts half" {
   // The full cycle of 90 does more damage than the half cycle of 100.
@@ -46,11 +48,8 @@ test "a close-up says how many maneuvers share its cycle" {
 }
 
 // The x of each point, for each line in this color.
-fn xs_of_lines(drawn: Html, color: Str) -> List<List<Text>> {
-  drawn.text()
-    .lines()
-    .filter(shape => shape.contains("stroke=\"{color}\""))
-    .map(line => line.split('"').list()[1].words().map(point => "{point.cut(',').0}"))
+fn xs_of_lines(drawn: Html, color: Color) -> List<List<F64>> {
+  polylines(drawn.text(), color).map(points => points.map(((x, _)) => x))
 }
 
 test "a close-up has its cycle in red, from one turning point right to the other" {
@@ -58,15 +57,15 @@ test "a close-up has its cycle in red, from one turning point right to the other
   drawn = Html.join(card(assessed, pick(assessed.cycles, 1)[0], 1, 436.0).shapes)
 
   // A second is 100 pixels, from x = 32. A half cycle has no way back.
-  expect xs_of_lines(drawn, "{red}") == [["132", "232", "332"]]
-  expect xs_of_lines(drawn, "{way_back_color}").is_empty()
+  expect xs_of_lines(drawn, red) == [[132.0, 232.0, 332.0]]
+  expect xs_of_lines(drawn, way_back_color).is_empty()
 }
 
 test "a close-up has a full cycle's way back in another color, up to a rest at its closing point" {
   assessed = assess_plain([0, 95, 5, 50, 100, 100])
   drawn = Html.join(card(assessed, pick(assessed.cycles, 1)[0], 1, 536.0).shapes)
-  expect xs_of_lines(drawn, "{red}") == [["132", "232"]]
-  expect xs_of_lines(drawn, "{way_back_color}") == [["232", "332", "432"]]
+  expect xs_of_lines(drawn, red) == [[132.0, 232.0]]
+  expect xs_of_lines(drawn, way_back_color) == [[232.0, 332.0, 432.0]]
   expect drawn.text().contains("90 MPa full cycle, over 3 s")
 }
 
@@ -77,8 +76,8 @@ test "a close-up shows all of a long way back, with each maneuver under it" {
   drawn = Html.join(card(assessed, pick(assessed.cycles, 1)[0], 1, 472.0).shapes)
 
   // With its context, it shows 109 seconds, at 4 pixels each from x = 32.
-  [way_back] = xs_of_lines(drawn, "{way_back_color}") else panic("there's one way back")
-  expect way_back == List.filled_by(96, at => "{40 + 4 * at}")
+  [way_back] = xs_of_lines(drawn, way_back_color) else panic("there's one way back")
+  expect way_back == List.filled_by(96, at => F64(40 + 4 * at))
   for words in [
     "Shared: Stop + Idle + Start<",
     "<title>Stop</title>\n<rect x=\"32\"",
@@ -98,17 +97,9 @@ test "a close-up stays close, even between long steps" {
   drawn = Html.join(card(assessed, assessed.cycles[0], 1, 456.0).shapes)
 
   // It shows the rise's one second and ten on either side, at 20 pixels each from x = 32.
-  expect xs_of_lines(drawn, "{red}") == [["232", "252"]]
-  expect xs_of_lines(drawn, "{context_color}") == [["32", "232", "252", "272", "292", "312", "452"]]
+  expect xs_of_lines(drawn, red) == [[232.0, 252.0]]
+  expect xs_of_lines(drawn, context_color) == [[32.0, 232.0, 252.0, 272.0, 292.0, 312.0, 452.0]]
   expect drawn.text().contains("<title>Start</title>\n<rect x=\"232\" y=\"166\" width=\"80\"")
-}
-
-// The points of the first line in this color.
-fn points_of(drawn: Html, color: Str) -> List<(F64, F64)> {
-  line =
-    drawn.text().lines().first_where(shape => shape.contains("stroke=\"{color}\"")) else return []
-  numbers = line.split('"').list()[1].replace(",", " ").words().filter_map(word => word.to_float())
-  List.filled_by(numbers.size / 2, at => (numbers[2 * at], numbers[2 * at + 1]))
 }
 
 type Level = Int where -9 <= it <= 9
@@ -127,8 +118,9 @@ test "however the samples are spaced, a close-up has its whole span, up close an
   assessed = assess_text(cubic_method(), text, "-1,0.5,Start\n0.5,1000,Run\n")
   for cycle in assessed.cycles {
     drawn = Html.join(card(assessed, cycle, 1, 1036.0).shapes)
-    span = points_of(drawn, "{red}") + points_of(drawn, "{way_back_color}")
-    context = points_of(drawn, "{context_color}")
+    lines = polylines(drawn.text(), red) + polylines(drawn.text(), way_back_color)
+    span = lines.flat_map(points => points)
+    [context] = polylines(drawn.text(), context_color) else panic("there's one line of context")
     expect (span + context).all(((x, y)) => 32.0 <= x <= 1032.0 and 66.0 <= y <= 162.0)
     expect context[0].0 == 32.0 and context[context.size - 1].0 == 1032.0
 
@@ -136,8 +128,7 @@ test "however the samples are spaced, a close-up has its whole span, up close an
     (left, right) = (span[0].0, span[span.size - 1].0)
     expect max(left - 32.0, 1032.0 - right) <= 10.0 * (right - left + 0.011)
     for band in drawn.text().lines().filter(shape => shape.starts_with("<rect")) {
-      [x, _, width, _] = band.split('"').filter_map(piece => piece.to_float())
-        else panic("a band has a place and a size")
+      (x, width) = (number_in(band, "x"), number_in(band, "width"))
       expect 32.0 <= x and x + width <= 1032.011
     }
   }
@@ -146,5 +137,5 @@ test "however the samples are spaced, a close-up has its whole span, up close an
 test "with even steps, a close-up has ten samples on either side of a short span" {
   assessed = assess_plain(List.filled(30, 0) + List.filled(30, 50))
   drawn = Html.join(card(assessed, assessed.cycles[0], 1, 246.0).shapes)
-  expect xs_of_lines(drawn, "{context_color}") == [List.filled_by(22, at => "{32 + 10 * at}")]
+  expect xs_of_lines(drawn, context_color) == [List.filled_by(22, at => F64(32 + 10 * at))]
 }
