@@ -1,5 +1,7 @@
 import ./curve
-import ./fixtures { assess_busy, assess_plain, assess_with, cubic_method, is_close, year_of }
+import ./fixtures {
+  assess_busy, assess_plain, assess_text, assess_with, cubic_method, is_close, year_of,
+}
 import ./wording
 
 type Small = Int where -9 <= it <= 9
@@ -149,7 +151,7 @@ type Margin = Int where 1 <= it <= 1000
 type Stiffness = Int where 500 <= it <= 2500
 type Valley = Int where -20_000 <= it <= 20_000
 
-// Returns a swing whose corrected range is exactly `multiple * modulus` hundredths of an MPa, and
+// Returns a record whose corrected range is exactly `multiple * modulus` hundredths of an MPa, and
 // its method. The valley and the modulus are in tenths, and the offset leaves the mean under the
 // strength by `margin` over ten to the `places` of it. It's all worked out in whole numbers.
 fn exact_swing(
@@ -158,7 +160,7 @@ fn exact_swing(
   multiple: Multiple,
   margin: Margin,
   places: Int,
-) -> (Record, Method) {
+) -> (Text, Method) {
   (low, rise) = (valley * 100_000, margin * multiple * 10.pow(8 - places))
   ultimate = multiple * modulus / 100 + 200
   mean = ultimate * (10.pow(places) - margin) * 10.pow(10 - places)
@@ -169,12 +171,12 @@ fn exact_swing(
     ultimate: F64(ultimate),
   }
 
-  (record.parse("time,microstrain\n0,{low}e-6\n1,{low + rise}e-6\n"), method)
+  ("time,microstrain\n0,{low}e-6\n1,{low + rise}e-6\n", method)
 }
 
-fn assess_on_curve(swing: (Record, Method), curve_rows: Str) -> Assessment {
-  log = timeline.parse("start,end,maneuver\n0,1,Run\n", :seconds, 0, clock.second)
-  assess(swing.0, log, Method { ..swing.1, curve: curve.parse("range_mpa,cycles\n{curve_rows}") })
+fn assess_on_curve(swing: (Text, Method), curve_rows: Str) -> Assessment {
+  method = Method { ..swing.1, curve: curve.parse("range_mpa,cycles\n{curve_rows}") }
+  assess_text(method, swing.0, "0,1,Run\n")
 }
 
 test "a corrected range does damage at the fatigue limit, and none over a billionth under it" (
@@ -238,21 +240,20 @@ test "the gate drops a full cycle just if its exact range is smaller" (
   modulus: Tenths,
   nudge: Nudge,
 ) {
-  strains = record.parse("time,microstrain\n0,-1\n1,{size}e-6\n2,0\n3,2000\n")
-  log = timeline.parse("start,end,maneuver\n", :seconds, strains.start(), strains.end())
+  strains = "time,microstrain\n0,-1\n1,{size}e-6\n2,0\n3,2000\n"
   method = Method {
     ..cubic_method(),
     modulus: F64.from_decimal(modulus, -1),
     gate: F64.from_decimal(size * modulus + nudge, -10),
   }
 
-  expect assess(strains, log, method).gated_points == if nudge > 0 { 2 } else { 0 }
+  expect assess_text(method, strains).gated_points == if nudge > 0 { 2 } else { 0 }
 }
 
 // The record has a sample every 20 seconds, and the log changes every 7.
 test "filling in a record along straight lines changes no cycle" (rest: List<Small>) {
   stresses = [0, 1] + rest.map(stress => Int(stress))
-  var plain = "time,microstrain\n0,0\n", padded = copy plain, log = "start,end,maneuver\n"
+  var plain = "time,microstrain\n0,0\n", padded = copy plain, log = ""
   for i in 1..stresses.size {
     plain.add("{20 * i},{4 * stresses[i]}\n")
     for quarter in 1..=4 {
@@ -263,9 +264,8 @@ test "filling in a record along straight lines changes no cycle" (rest: List<Sma
   }
 
   for i in 0..3 * stresses.size { log.add("{7 * i},{7 * i + 7},M{i % 4}\n") }
-  runs = timeline.parse(log, :seconds, 0, record.parse(plain).end())
-  expect assess(record.parse(padded), runs, cubic_method()).cycles
-    == assess(record.parse(plain), runs, cubic_method()).cycles
+  expect assess_text(cubic_method(), padded, log).cycles
+    == assess_text(cubic_method(), plain, log).cycles
 }
 
 test "Goodman's rule goes by the mean with its offset, and still gives compression no credit" {

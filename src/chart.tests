@@ -1,8 +1,6 @@
-import ./fixtures { assess_busy, assess_plain, assess_with, cubic_method, year_of }
+import ./fixtures { assess_busy, assess_plain, assess_text, assess_with, cubic_method, year_of }
 import ./method { Method }
-import ./record
 import ./svg_reader { number_in }
-import ./timeline
 
 type Microstrain = Int where -1_000_000 <= it <= 1_000_000
 
@@ -61,10 +59,8 @@ test "an offset is drawn just as a rewritten record is, in the heat map, trace a
 test "the smallest swings can be drawn about the largest offsets" (millionths: List<i8>) {
   var text = "time,microstrain\n-2,0\n-1,0.000002\n"
   for second, strain in millionths { text.add("{second},{strain}e-6\n") }
-  strains = record.parse(text)
-  log = timeline.parse("start,end,maneuver\n", :seconds, strains.start(), strains.end())
   method = Method { ..cubic_method(), modulus: each(0.001, 0.1), offset: each(-1e4, 150.0, 1e4) }
-  drawn = draw(assessment.assess(strains, log, method), 5)
+  drawn = draw(assess_text(method, text), 5)
   expect not drawn.contains("NaN") and not drawn.contains("Infinity")
   expect not drawn.contains("width=\"-")
 }

@@ -25,9 +25,14 @@ pub fn assess_with(method: Method, stresses: [Int], log_rows: Str = "") -> Asses
   assess_text(method, record_text(stresses), log_rows)
 }
 
-pub fn assess_text(method: Method, strain_text: Str, log_rows: Str) -> Assessment {
+pub fn assess_text(method: Method, strain_text: Str, log_rows: Str = "") -> Assessment {
   strains = record.parse(strain_text)
-  log = timeline.parse("start,end,maneuver\n{log_rows}", :seconds, strains.start(), strains.end())
+  log = timeline.parse(
+    "start,end,maneuver\n{log_rows}",
+    strains.clock,
+    strains.start(),
+    strains.end(),
+  )
   assessment.assess(strains, log, method)
 }
 

@@ -1,7 +1,5 @@
-import ./fixtures { assess_plain, cubic_method, is_close }
+import ./fixtures { assess_plain, assess_text, cubic_method, is_close }
 import ./method { Method }
-import ./record
-import ./timeline
 
 type Stress = Int where -300 <= it <= 300
 
@@ -33,9 +31,7 @@ test "so do the cells of the smallest swings, about the largest means" (rest: Li
   (level, modulus) = (each(0, -999_999, 999_999), each(0.001, 206.8, 2000.0))
   var text = "time,microstrain\n-2,{level}\n-1,{level}\n"
   for second, millionths in rest { text.add("{second},{F64(level) + F64(millionths) / 1e6}\n") }
-  strains = record.parse(text)
-  log = timeline.parse("start,end,maneuver\n", :seconds, strains.start(), strains.end())
-  expect_right_cells(assessment.assess(strains, log, Method { ..cubic_method(), modulus }))
+  expect_right_cells(assess_text(Method { ..cubic_method(), modulus }, text))
 }
 
 test "a cell is weighted by its damage, and not by its count" {

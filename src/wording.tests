@@ -1,5 +1,5 @@
 import ./curve
-import ./fixtures { assess_plain, assess_with, cubic_method }
+import ./fixtures { assess_plain, assess_text, assess_with, cubic_method }
 import ./method { Method }
 
 test "numbers have three significant digits" {
@@ -42,9 +42,7 @@ test "a hole's warning comes last, and has the time on the record's clock" {
   at = "2027-01-08T06"
   (zone, shown) = each(("", ""), ("Z", " UTC"))
   rows = "{at}:00:00{zone},0\n{at}:00:01{zone},1001\n{at}:05:01{zone},1001\n"
-  strains = record.parse("time,microstrain\n{rows}")
-  log = timeline.parse("start,end,maneuver\n", strains.clock, strains.start(), strains.end())
-  expect warnings(assessment.assess(strains, log, cubic_method())) == [
+  expect warnings(assess_text(cubic_method(), "time,microstrain\n{rows}")) == [
     "The log doesn't cover 5.02 min of the record.",
     "The fatigue curve ends at 1000 MPa, and was extended for 1 larger cycle.",
     "The record has 1 hole with no samples, 5 min in all. The longest starts at 2027-01-08 06:00:01{shown}.",
