@@ -18,6 +18,28 @@ fn refusal(exit_code: u8, message: Str) -> CommandResult {
   CommandResult { exit_code, stderr: "rainflow: {message}\n" }
 }
 
+// Runs the command on these rows. On the usual curve, 100 MPa uses a millionth of the life.
+fn run_on(
+  strain_rows: Str,
+  log_rows: Str,
+  options: Str,
+  curve_rows: Str = "100,1000000\n200,125000\n",
+) -> CommandResult {
+  write_file("strain", "time,microstrain\n{strain_rows}")
+  write_file("log", "start,end,maneuver\n{log_rows}")
+  write_file("curve", "range_mpa,cycles\n{curve_rows}")
+  run_command("strain log curve {options}")
+}
+
+fn write_duty(rows: Str) { write_file("duty", "maneuver,runs,hours\n{rows}") }
+
+const ten_hours = "0,0\n600,750\n1200,250\n1700,1000\n3000,700\n4000,900\n10000,100\n11400,750\n"
+  + "12000,250\n12500,1100\n20000,800\n21000,1000\n26000,700\n27600,1500\n28000,500\n"
+  + "28400,1000\n28700,-100\n36000,-100\n"
+
+const ten_hours_log = "0,1800,Start\n1800,9000,Generating\n9000,10800,Stop\n10800,12600,Start\n"
+  + "12600,27000,Generating\n27000,28800,Load rejection\n28800,36000,Standstill\n"
+
 test "the result is printed, or saved" with scenarios {
   with_inputs(() => {
     printed = run_command("strain log curve")
@@ -40,14 +62,6 @@ test "each option reaches the result" with scenarios {
     expect run_command("strain log curve --ultimate 300").stdout.contains("uses 0.00169% of")
     expect run_command("strain log curve --gate 101").stdout.contains("uses 0.0004% of")
   })
-}
-
-// Runs the command on these rows, with a curve on which 100 MPa uses a millionth of the life.
-fn run_on(strain_rows: Str, log_rows: Str, options: Str) -> CommandResult {
-  write_file("strain", "time,microstrain\n{strain_rows}")
-  write_file("log", "start,end,maneuver\n{log_rows}")
-  write_file("curve", "range_mpa,cycles\n100,1000000\n200,125000\n")
-  run_command("strain log curve {options}")
 }
 
 test "a stop and the start that undoes it share their cycle" with scenarios {
@@ -152,13 +166,6 @@ test "the list of cycles says where each span ends" with scenarios {
   })
 }
 
-const ten_hours = "0,0\n600,750\n1200,250\n1700,1000\n3000,700\n4000,900\n10000,100\n11400,750\n"
-  + "12000,250\n12500,1100\n20000,800\n21000,1000\n26000,700\n27600,1500\n28000,500\n"
-  + "28400,1000\n28700,-100\n36000,-100\n"
-
-const ten_hours_log = "0,1800,Start\n1800,9000,Generating\n9000,10800,Stop\n10800,12600,Start\n"
-  + "12600,27000,Generating\n27000,28800,Load rejection\n28800,36000,Standstill\n"
-
 test "without a duty, a year keeps the record's pace" with scenarios {
   with_inputs(() => {
     result = run_on(ten_hours, ten_hours_log, "--format life")
@@ -186,8 +193,6 @@ test "without a duty, a year keeps the record's pace" with scenarios {
       """
   })
 }
-
-fn write_duty(rows: Str) { write_file("duty", "maneuver,runs,hours\n{rows}") }
 
 test "a duty gives a range of lives" with scenarios {
   with_inputs(() => {
@@ -486,7 +491,10 @@ test "a warning goes to standard error" with scenarios {
     write_file("log", "start,end,maneuver\n0,2,Start\n")
     for format in ["", " -f life"] {
       result = run_command("strain log curve -o out{format}")
-      expect result == refusal(0, "warning: The log doesn't cover 1 s of the record.")
+      expect result == CommandResult {
+        exit_code: 0,
+        stderr: "rainflow: warning: The log doesn't cover 1 s of the record.\n",
+      }
     }
   })
 }
@@ -723,10 +731,12 @@ test "without a strength, an offset changes no damage, and nor does it change th
 
 test "the list of cycles has the offset in each from, to and mean" with scenarios {
   with_inputs(() => {
-    write_file("strain", "time,microstrain\n0,0\n1,500\n2,250\n3,1000\n4,0\n")
-    write_file("log", "start,end,maneuver\n0,4,Start\n")
-    write_file("curve", "range_mpa,cycles\n400,1000000\n800,125000\n300,inf\n")
-    result = run_command("strain log curve --format cycles --offset 30")
+    result = run_on(
+      "0,0\n1,500\n2,250\n3,1000\n4,0\n",
+      "0,4,Start\n",
+      "--format cycles --offset 30",
+      "400,1000000\n800,125000\n300,inf\n",
+    )
     expect result.exit_code == 0
     expect result.stdout == """
       start,end,span_end,count,from_mpa,to_mpa,range_mpa,mean_mpa,damage,shared,maneuvers
@@ -838,17 +848,17 @@ test "rounding doesn't let the strength through if the offset cancels the rest" 
   })
 }
 
-// Prints the life of these samples, on the example's curve with this fatigue limit.
-fn run_with_limit(limit: Str, strain_rows: Str, options: Str) -> CommandResult {
-  write_file("strain", "time,microstrain\n{strain_rows}")
-  write_file("log", "start,end,maneuver\n0,100,A\n")
-  write_file("curve", "range_mpa,cycles\n400,4.3e4\n82,5e6\n45,1e8\n{limit},inf\n")
-  run_command("strain log curve --format life {options}")
-}
+// The rows of examples/curve.csv, with this fatigue limit.
+fn curve_with_limit(limit: Str) -> Text { "400,4.3e4\n82,5e6\n45,1e8\n{limit},inf\n" }
 
 test "a corrected range of exactly the fatigue limit does damage" with scenarios {
   with_inputs(() => {
-    result = run_with_limit("15", "0,-12.3\n1,48.3\n2,-12.3\n", "--offset 150 --ultimate 800")
+    result = run_on(
+      "0,-12.3\n1,48.3\n2,-12.3\n",
+      "0,100,A\n",
+      "--format life --offset 150 --ultimate 800",
+      curve_with_limit("15"),
+    )
     expect result.exit_code == 0
     expect result.stdout == """
       A planned year uses 0.0654% of the fatigue life, which would last 1,530 years.
@@ -866,7 +876,12 @@ test "a corrected range of exactly the fatigue limit does damage" with scenarios
 
 test "so does a range of exactly the limit that needs no correction" with scenarios {
   with_inputs(() => {
-    result = run_with_limit("14.02", "0,0\n1,200\n2,0\n", "--modulus 70.1")
+    result = run_on(
+      "0,0\n1,200\n2,0\n",
+      "0,100,A\n",
+      "--format life --modulus 70.1",
+      curve_with_limit("14.02"),
+    )
     expect result.exit_code == 0
     expect result.stdout == """
       A planned year uses 0.0467% of the fatigue life, which would last 2,140 years.
@@ -884,7 +899,12 @@ test "so does a range of exactly the limit that needs no correction" with scenar
 
 test "a corrected range that's just under the fatigue limit is harmless" with scenarios {
   with_inputs(() => {
-    result = run_with_limit("15", "0,-12.3\n1,48.2999\n2,-12.3\n", "--offset 150 --ultimate 800")
+    result = run_on(
+      "0,-12.3\n1,48.2999\n2,-12.3\n",
+      "0,100,A\n",
+      "--format life --offset 150 --ultimate 800",
+      curve_with_limit("15"),
+    )
     expect result.exit_code == 0
     expect result.stdout == """
       A planned year uses none of the fatigue life.
