@@ -135,3 +135,38 @@ test "a sample that's a few nanoseconds early doesn't make a cycle shared" with 
     expect run_command("strain log curve -f cycles").stdout.ends_with(",no,Start\n")
   })
 }
+
+test "times with zones are listed in UTC, even across a change of the clocks" with scenarios {
+  with_inputs(() => {
+    result = run_on(
+      "2027-10-31T02:30:00+02:00,0\n2027-10-31T02:50:00+02:00,500\n"
+        + "2027-10-31T02:10:00+01:00,250\n2027-10-31T02:30:00+01:00,1000\n",
+      "2027-10-31T00:30:00Z,2027-10-31T00:50:00Z,Start\n"
+        + "2027-10-31T00:50:00Z,2027-10-31T01:30:00Z,+10 MW\n",
+      "--format cycles",
+      "400,1000000\n800,125000\n300,inf\n",
+    )
+    expect result.exit_code == 0
+    expect result.stdout == """
+      start,end,span_end,count,from_mpa,to_mpa,range_mpa,mean_mpa,damage,shared,maneuvers
+      2027-10-31T00:30:00Z,2027-10-31T01:30:00Z,2027-10-31T01:30:00Z,0.5,0,200,200,100,0,yes,"Start + +10 MW"
+      2027-10-31T00:50:00Z,2027-10-31T01:10:00Z,2027-10-31T01:30:00Z,1,100,50,50,75,0,no,"'+10 MW"
+
+      """
+  })
+}
+
+test "a record that never moves has no cycles" with scenarios {
+  with_inputs(() => {
+    result = run_on("0,120\n1,120\n2,120\n", "0,2,Standstill\n", "--format summary")
+    expect result.exit_code == 0
+    expect result.stdout == """
+      This record of 2 s uses none of the fatigue life.
+      3 samples give 0 turning points, in 0 full cycles and 0 half cycles.
+      Miner's rule, with a modulus of 200 GPa and no correction for mean stress.
+
+      Share  Damage  Cycles  Maneuver
+
+      """
+  })
+}

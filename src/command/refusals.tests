@@ -126,3 +126,18 @@ test "an offset has to be a number from -10,000 to 10,000" with scenarios {
     }
   })
 }
+
+test "entries that overlap are refused, even outside the record" with scenarios {
+  with_inputs(() => {
+    result =
+      run_on("0,0\n1,500\n2,0\n", "0,2,Start\n10,20,Pumping\n15,30,Stop\n", "--format summary")
+    expect result == refusal(1, "log:4: this overlaps line 3")
+  })
+}
+
+test "a summary can't be saved over the log" with scenarios {
+  with_inputs(() => {
+    result = run_on("0,0\n1,500\n2,0\n", "0,2,Start\n", "--format summary --out log")
+    expect result == refusal(2, "--out would overwrite log")
+  })
+}

@@ -27,8 +27,17 @@ test "rounding doesn't let the strength through if the offset cancels the rest" 
 test "rounding doesn't let the gate drop a cycle of exactly its range" with scenarios {
   with_inputs(() => {
     rows = "0,0\n1,1000\n2,600\n3,1000\n4,0\n"
-    expect run_on(rows, "0,4,A\n", "--modulus 70.1 --gate 28.04 -f summary").stdout
-      .contains("in 1 full cycle and 2 half cycles. The 28.04 MPa gate dropped 0 other points.")
+    result = run_on(rows, "0,4,Start\n", "--modulus 70.1 --gate 28.04 -f summary")
+    expect result.exit_code == 0
+    expect result.stdout == """
+      This record of 4 s uses 0.0000367% of the fatigue life, which would last 2,730,000 such records.
+      5 samples give 5 turning points, in 1 full cycle and 2 half cycles. The 28.04 MPa gate dropped 0 other points.
+      Miner's rule, with a modulus of 70.1 GPa and no correction for mean stress.
+
+       Share   Damage  Cycles  Maneuver
+      100.0%  3.67e-7       2  Start
+
+      """
   })
 }
 

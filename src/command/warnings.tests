@@ -108,3 +108,21 @@ test "every format warns of just the holes that a record has, after its other wa
     }
   })
 }
+
+test "cycles beyond the curve get a warning, and still do damage" with scenarios {
+  with_inputs(() => {
+    result = run_on("0,0\n1,1500\n2,500\n3,1500\n4,0\n", "0,4,Trip\n", "--format summary")
+    expect result.exit_code == 0
+    expect result.stdout == """
+      This record of 4 s uses 0.0035% of the fatigue life, which would last 28,600 such records.
+      5 samples give 5 turning points, in 1 full cycle and 2 half cycles.
+      Miner's rule, with a modulus of 200 GPa and no correction for mean stress.
+
+       Share    Damage  Cycles  Maneuver
+      100.0%  0.000035       2  Trip
+
+      """
+    expect result.stderr
+      == "rainflow: warning: The fatigue curve ends at 200 MPa, and was extended for 2 larger cycles.\n"
+  })
+}

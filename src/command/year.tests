@@ -250,3 +250,53 @@ test "with a duty, the chart has the year too" with scenarios {
     expect not run_command("strain log curve").stdout.contains("year")
   })
 }
+
+test "names that differ in case are one maneuver, but inner spaces tell two apart" with scenarios {
+  with_inputs(() => {
+    write_duty("Pump start,500,\n")
+    result = run_on(
+      "0,0\n3600,900\n7200,0\n10800,600\n",
+      "0,3600,Pump start\n3600,7200,Pump  start\n7200,10800,PUMP START\n",
+      "--format life --duty duty",
+    )
+    expect result.exit_code == 0
+    expect result.stdout == """
+      A planned year uses 0.946% of the fatigue life, which would last 106 years.
+      Miner's rule, with a modulus of 200 GPa and no correction for mean stress.
+
+      Runs  Hours  Per run  Per hour  Factor  Maneuver
+         2      2  1.89e-6   1.89e-6     250  Pump start
+         1      1  2.92e-6   2.92e-6   2,920  Pump  start
+
+         Least      Most  Damage in a year
+       0.00851   0.00851  Pump  start
+      0.000945  0.000945  Pump start
+
+      """
+  })
+}
+
+test "planned runs can lower a shared cycle's least" with scenarios {
+  with_inputs(() => {
+    write_duty("Standstill,,4000\nFull load,,4500\nStart,3000,\n")
+    result = run_on(
+      "0,0\n3600,0\n7200,600\n10800,1000\n",
+      "0,3600,Standstill\n3600,7200,Start\n7200,10800,Full load\n",
+      "--format life --duty duty",
+    )
+    expect result.exit_code == 0
+    expect result.stdout == """
+      A planned year uses 1.2% to 1.8% of the fatigue life, which would last 55.6 to 83.3 years.
+      Miner's rule, with a modulus of 200 GPa and no correction for mean stress.
+
+      Runs  Hours  Per run  Per hour  Factor  Maneuver
+         1      1        0         0   4,000  Standstill
+         1      1        0         0   3,000  Start
+         1      1        0         0   4,500  Full load
+
+      Least   Most  Damage in a year
+      0.012  0.018  Shared: peak in Full load, valley in Standstill
+
+      """
+  })
+}
