@@ -45,6 +45,8 @@ fn matrix_on(means: Axis, ranges: Axis, cycles: [Cycle]) -> Matrix {
   }
 
   groups = tally.groups_by(cycles, cycle => place_of(cycle, means, ranges))
+
+  // `place_of` can panic, but grouping has just called it on every cycle.
   prove every cycle in cycles { place_of(cycle, means, ranges) returns _ }
   cells = groups.map(group => Cell { column: group.key.0, row: group.key.1, total: group.total })
   Matrix { means, ranges, cells }

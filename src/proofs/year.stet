@@ -83,7 +83,6 @@ spec fn is_no_smaller(high: Bounds, low: Bounds) -> Bool {
   0.0 <= low.least <= high.least and 0.0 <= low.most <= high.most
 }
 
-// Both duties plan the same maneuvers by runs, so the cycle goes by the same ones under each.
 proof fn factors_grow(
   cycle: Cycle,
   log: Timeline,
@@ -105,6 +104,7 @@ proof fn factors_grow(
 
   claim is_no_smaller(high, low)
 
+  // Both duties plan the same maneuvers by runs, so the cycle goes by the same ones under each.
   prove every maneuver in 0..before.size {
     goes_by(cycle, maneuver, log, less) == goes_by(cycle, maneuver, log, more)
   }
