@@ -25,8 +25,15 @@ awk -f "$examples/strain.awk" log.csv > strain.csv
 expect_exit 0 "$PROGRAM" strain.csv log.csv curve.csv -o result
 expect_text result 'uses 0.003% of the fatigue life'
 
+# README.md shows these lines.
+expect_exit 0 "$PROGRAM" strain.csv log.csv curve.csv --format summary
+expect_text out 'This record of 24 h uses 0.003% of the fatigue life, which would last 33,400 such records.'
+expect_text out '86,340 samples give 36,060 turning points, in 18,018 full cycles and 23 half cycles.'
+expect_text out '18.6%   5.56e-6      17  Load rejection'
+expect_text out '17.4%   5.23e-6      99  Turbine start'
+
 expect_exit 0 "$PROGRAM" strain.csv log.csv curve.csv --duty duty.csv -f life
-expect_text out 'would last 180 to 296 years'
+expect_text out 'A planned year uses 0.338% to 0.554% of the fatigue life, which would last 180 to 296 years.'
 
 expect_exit 0 "$PROGRAM" strain.csv log.csv curve.csv --duty duty.csv -f life --ultimate 800
 expect_text out 'would last 157 to 275 years'
