@@ -2,7 +2,7 @@
 // maneuvers that it spans.
 part proofs/assessment
 
-import ./blame
+import ./blame { is_fairly_charged }
 import ./clock { Time }
 import ./method { Method, Offset, higher_mean_corrects_more, mean_is_under_ultimate, stress_rises }
 import ./rainflow { Count, Kind }
@@ -161,7 +161,7 @@ fn retained_cycles(count: Count, timeline: Timeline, method: Method) -> List<Cyc
   var cycles = List<Cycle>(), finder = blame.Finder.new()
   for at, counted in count.cycles {
     invariant are_retained(cycles, count.cycles[..at], points, method)
-    invariant finder.agrees_with(timeline)
+    invariant every position in finder.outermost { position < cycles.size }
     invariant every cycle in cycles { is_fairly_charged(cycle, timeline) }
 
     // Each cycle adds to either the noise or the cycles that are kept.
@@ -175,7 +175,7 @@ fn retained_cycles(count: Count, timeline: Timeline, method: Method) -> List<Cyc
     if counted.kind == :full and method.is_under_gate(range_of(first, second, method)) { continue }
 
     span_end = count.points[counted.span_end].reached
-    maneuvers = finder.maneuvers_in(first.left, span_end, timeline)
+    maneuvers = finder.maneuvers_of_next(cycles, first.left, span_end, timeline)
     cycles.push(cycle_of(counted.kind, first, second, span_end, maneuvers, method))
 
     // The points are in order of time, so a cycle's times pick out just its own two.
@@ -272,11 +272,6 @@ spec fn is_span_end(time: Time, counted: rainflow.Cycle, points: [Point]) -> Boo
   any at, point in points {
     time == point.reached and rainflow.ends_span(at, counted, strains)
   }
-}
-
-spec fn is_fairly_charged(cycle: Cycle, timeline: Timeline) -> Bool {
-  cycle.start < cycle.end <= cycle.span_end
-    and blame.are_just_those_between(cycle.maneuvers, cycle.start, cycle.span_end, timeline)
 }
 
 // A sample that's added along a steady rise or fall changes nothing about any cycle: not its times,

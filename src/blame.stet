@@ -1,51 +1,54 @@
 // Which maneuvers a cycle is charged to: those that ran in its span.
+import ./assessment { Cycle }
 import ./clock { Time }
 import ./timeline { Maneuver, Timeline }
 
 // Whether a cycle that's charged to these maneuvers is shared.
 pub fn is_shared(maneuvers: [Maneuver]) -> Bool { maneuvers.size > 1 }
 
-data Span { start: Time, end: Time, maneuvers: Frozen<List<Maneuver>> }
-
 // A dying vibration can leave any number of nested cycles for one swing to close, and searching the
-// log for each would be slow. So this keeps the spans that no later one has taken in yet, and a
-// span reuses the list of one inside it if it has nothing to add.
-pub type Finder { outermost: List<Span> }
+// log for each would be slow. So this has the positions of the cycles that no later one has taken
+// in yet, and a cycle reuses the list of one inside it if it has nothing to add.
+pub type Finder { pub readonly outermost: List<Size> }
 
 pub fn Finder.new() -> Finder { Finder { outermost: [] } }
 
-// The maneuvers from `start` to `end`. It's quickest if inner spans come before those around them.
-pub fn Finder.maneuvers_in(
+// The maneuvers of the cycle that's to be added to `cycles` next, whose span is from `start` to
+// `end`. It's quickest if inner cycles come before those around them.
+pub fn Finder.maneuvers_of_next(
   edit self,
+  cycles: [Cycle],
   start: Time,
   end: Time,
   timeline: Timeline,
 ) -> Frozen<List<Maneuver>> {
   spec runs = timeline.runs
   proved require runs.size > 0 and runs[0].start <= start < end <= runs[runs.size - 1].end
-  proved require @agrees_with(timeline)
-  claim @agrees_with(timeline)
+  proved require every at in @outermost { at < cycles.size }
+  proved require every cycle in cycles { is_fairly_charged(cycle, timeline) }
+  claim every at in @outermost { at <= cycles.size }
   claim are_just_those_between(result, start, end, timeline)
 
-  earlier = @outermost.find_last_where(span => span.start < start).map(last => last + 1) else 0
-  maneuvers = if @outermost[earlier..].max_by(span => span.end - span.start) is some(inner)
-      and inner.has_all_between(start, end, timeline) {
-    copy inner.maneuvers
+  earlier = @outermost.find_last_where(at => cycles[at].start < start).map(last => last + 1) else 0
+  maneuvers = if @outermost[earlier..].max_by(at => cycles[at].duration()) is some(inner)
+      and has_all_between(cycles[inner], start, end, timeline) {
+    copy cycles[inner].maneuvers
   } else {
     Frozen.of(timeline.maneuvers_between(start, end))
   }
 
   @outermost.truncate(earlier)
-  @outermost.push(Span { start, end, maneuvers })
+  @outermost.push(cycles.size)
   maneuvers
 }
 
-// Whether the span is within that time, and no other maneuver ran in the rest of it.
-fn Span.has_all_between(self, start: Time, end: Time, timeline: Timeline) -> Bool {
-  start <= @start
-    and @end <= end
-    and is_subset(timeline.maneuvers_between(start, @start), @maneuvers)
-    and (@end == end or is_subset(timeline.maneuvers_between(@end, end), @maneuvers))
+// Whether the cycle's span is within that time, and no other maneuver ran in the rest of it.
+fn has_all_between(cycle: Cycle, start: Time, end: Time, timeline: Timeline) -> Bool {
+  start <= cycle.start
+    and cycle.span_end <= end
+    and is_subset(timeline.maneuvers_between(start, cycle.start), cycle.maneuvers)
+    and (cycle.span_end == end
+      or is_subset(timeline.maneuvers_between(cycle.span_end, end), cycle.maneuvers))
 }
 
 fn is_subset(maneuvers: [Maneuver], sorted: [Maneuver]) -> Bool {
@@ -58,15 +61,13 @@ fn is_subset(maneuvers: [Maneuver], sorted: [Maneuver]) -> Bool {
   )
 }
 
-// Whether each span that it keeps has the right maneuvers for this timeline.
-pub spec fn Finder.agrees_with(self, timeline: Timeline) -> Bool {
-  every span in @outermost {
-    span.start < span.end and are_just_those_between(span.maneuvers, span.start, span.end, timeline)
-  }
+pub spec fn is_fairly_charged(cycle: Cycle, timeline: Timeline) -> Bool {
+  cycle.start < cycle.end <= cycle.span_end
+    and are_just_those_between(cycle.maneuvers, cycle.start, cycle.span_end, timeline)
 }
 
 // Whether there are some maneuvers, each listed once, and they're just those that ran in that time.
-pub spec fn are_just_those_between(
+spec fn are_just_those_between(
   maneuvers: [Maneuver],
   start: Time,
   end: Time,
