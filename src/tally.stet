@@ -54,10 +54,15 @@ pub fn groups_by<K: Key + Copy>(cycles: [Cycle], key_of: fn(Cycle) -> K) -> List
   keys = cycles.map(cycle => key_of(cycle))
   positions = positions_by_key(keys)
   var groups = List<Group<K>>()
-  for key, members in positions {
-    invariant every at in 0..cycles.size {
-      groups.count(group => group.key == keys[at]) == if _rest.has(keys[at]) { 0 } else { 1 }
-    }
+
+  // The map lists each key once, and its loop makes a group for each in that order.
+  spec in_order = positions.keys()
+  prove every key in keys { in_order.count(other => other == key) == 1 } by {
+    listed_once(in_order, key)
+  }
+
+  for key, members in take positions {
+    invariant groups.map(group => group.key) == in_order[..groups.size]
 
     invariant every group in groups {
       group.members == range_list(0, cycles.size).filter(at => key_of(cycles[at]) == group.key)
@@ -82,6 +87,8 @@ pub fn groups_by<K: Key + Copy>(cycles: [Cycle], key_of: fn(Cycle) -> K) -> List
     groups.push(Group { key, members, total: total_of(cycles, members) })
   }
 
+  prove groups.map(group => group.key) == in_order
+  prove every at in 0..cycles.size { groups.count(group => group.key == keys[at]) == 1 }
   groups
 }
 
